@@ -1,0 +1,18 @@
+# Notes
+
+## Open questions
+- **Should a sale that's dated in the future be refused?** The spec doesn't say. It's taken as the
+  archive gives it, so it comes first, where the appraiser will see it.
+- **Is any retry delay too long to wait for?** The spec says that delays are honored, so none is.
+  The appraiser is told of the wait, and can interrupt it.
+
+## Rules that must always hold
+1. I get the newest sales that the archives have, newest first, and as many as I asked for if there
+   are that many.
+2. No sale is listed twice, even if several archives have it.
+3. An archive is never dropped while it could still improve my results.
+4. An archive isn't asked again, or waited for, once the dates show that it can't.
+5. An archive that asks for a delay isn't asked again before the delay is over, and it doesn't hold
+   up the others.
+6. If an archive keeps failing, or I interrupt, I still get what was found, and I'm told of every
+   archive that might have had something better.
