@@ -1,0 +1,122 @@
+// What's been learned from the archives so far, and which of them are still worth asking.
+import time
+import ./sales { Sale }
+import ./shortlist { Count, Listing, Rank, Shortlist }
+
+// What's known of the sales that an archive hasn't sent yet.
+pub type Remainder =
+  | any_date  // It has shown no date, or has shown that it doesn't keep to the order.
+  | on_or_before(time.Date)  // This is the date of the last sale that it sent.
+  | nothing
+
+pub fn Remainder.may_hold(self, date: time.Date) -> Bool {
+  match self {
+    :any_date => true
+    :on_or_before(latest) => date <= latest
+    :nothing => false
+  }
+}
+
+// `remainders` has an item for each archive, in the order of the command line.
+pub type Search { pub readonly shortlist: Shortlist, pub readonly remainders: List<Remainder> }
+
+pub fn Search.new(wanted: Count, archive_count: Size) -> Search {
+  claim result.shortlist.wanted == wanted and result.shortlist.listings.is_empty()
+  claim result.remainders.size == archive_count
+  claim every remainder in result.remainders { remainder is :any_date }
+
+  Search { shortlist: Shortlist.new(wanted), remainders: List.filled(archive_count, :any_date) }
+}
+
+pub fn Search.could_improve(self, archive: Size) -> Bool {
+  require archive < @remainders.size
+
+  // Nothing is missed: the list is full, and no sale that's left could pass any that's on it.
+  claim every date: time.Date {
+    if not result and @remainders[archive].may_hold(date) {
+      @shortlist.listings.size == @shortlist.wanted and every kept in @shortlist.listings {
+        kept.sale.date > date or (kept.sale.date == date and kept.archive <= archive)
+      }
+    }
+  }
+
+  // Nothing is asked in vain: once it has shown a date, another sale on that date would get a
+  // place.
+  claim if result and @remainders[archive] is not :any_date {
+    @remainders[archive] is :on_or_before(date) and @shortlist.has_room_for(Rank { date, archive })
+  }
+
+  match @remainders[archive] {
+    :any_date => true
+    :on_or_before(date) => @shortlist.has_room_for(Rank { date, archive })
+    :nothing => false
+  }
+}
+
+fn is_in_order(remainder: Remainder, sales: [Sale]) -> Bool {
+  claim result
+    == ((every sale in sales { remainder.may_hold(sale.date) })
+      and every i in 0..sales.size, j in 0..i { sales[i].date <= sales[j].date })
+
+  var rest = remainder
+  for sale in sales {
+    if not rest.may_hold(sale.date) { return false }
+    rest = :on_or_before(sale.date)
+  }
+
+  true
+}
+
+// Takes in an archive's next page. If the page isn't newest first, or is newer than the one before,
+// this uses none of it and returns false. That archive's dates then rule nothing out.
+pub fn Search.add_page(edit self, archive: Size, sales: [Sale], is_last: Bool) -> Bool {
+  require archive < @remainders.size
+  claim result == is_in_order((old @remainders)[archive], sales)
+  claim @remainders == (old @remainders).with_item_at(
+    archive,
+    if not result {
+      Remainder.any_date
+    } else if is_last {
+      Remainder.nothing
+    } else if sales.last() is some(oldest) {
+      Remainder.on_or_before(oldest.date)
+    } else {
+      (old @remainders)[archive]
+    },
+  )
+  claim @shortlist.wanted == old @shortlist.wanted
+  claim if not result { @shortlist.listings == old @shortlist.listings }
+
+  // Nothing is made up, and nothing is lost except to something better.
+  claim every kept in @shortlist.listings {
+    (old @shortlist.listings).has(kept) or (kept.archive == archive and sales.has(kept.sale))
+  }
+
+  claim if result {
+    every sale in sales { @shortlist.accounts_for(Listing { sale, archive }) }
+  }
+
+  claim every other: Listing {
+    if (old @shortlist).accounts_for(other) { @shortlist.accounts_for(other) }
+  }
+
+  // An archive that's been dropped never turns out to be needed because of another's page.
+  claim every other in 0..@remainders.size {
+    if other != archive and @could_improve(other) { (old self).could_improve(other) }
+  }
+
+  if not is_in_order(@remainders[archive], sales) {
+    @remainders[archive] = :any_date
+    return false
+  }
+
+  for sale in sales { @shortlist.offer(Listing { sale, archive }) }
+
+  if is_last {
+    @remainders[archive] = :nothing
+  } else if sales.last() is some(oldest) {
+    @remainders[archive] = :on_or_before(oldest.date)
+  }
+
+  true
+}
