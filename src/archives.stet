@@ -1,0 +1,83 @@
+// The HTTP interface that all the archives share. README.md describes it.
+import json { Json }
+import time
+import web
+import ./sales { Sale }
+
+pub type Archive { pub readonly name: Text, api: web.Client }
+
+pub type Cursor = Text where not it.is_empty(), "can't be empty"
+
+// `next` asks for the following page, and is none on the last.
+pub data Page is Json { sales: List<Sale>, next: Cursor? }
+
+// Why a request didn't bring a page.
+pub type Failure =
+  | passing(reason: Text, delay: Duration)  // It may work again, after at least this delay.
+  | lasting(reason: Text)
+  | canceled
+
+// The client has no `retry`, since each new attempt has to be checked against the dates seen.
+pub fn Archive.new(name: Str, url: Url, timeout: Duration) -> Archive {
+  Archive { name, api: web.Client { site: web.site(url), timeout } }
+}
+
+// Makes one attempt to get a page. With no cursor, it's the first page.
+pub fn Archive.request_page(self, query: Str, cursor: Cursor?) -> Page {
+  path: Url = if cursor is some(place) {
+    "/sales?q={query}&cursor={place}"
+  } else {
+    "/sales?q={query}"
+  }
+
+  // Without `truncate_body`, a refusal whose body broke off would lose its Retry-After header.
+  outcome = @api.send(path, web.Request { decompress: true, truncate_body: true })
+  match outcome {
+    :response(response) => if response.status == 200 {
+      read_page(response)
+    } else {
+      fail refusal(response)
+    }
+    :canceled(_) => fail Failure.canceled
+    :timed_out | :not_sent(:timed_out) => fail Failure.passing("timed out", 0s)
+    :not_sent(why) if why.is_lasting() => fail Failure.lasting(outcome.describe())
+    :invalid(_) | :too_large(_, _) => fail Failure.lasting(outcome.describe())
+    :not_sent(_) | :lost(_) | :truncated(_, _) => fail Failure.passing(outcome.describe(), 0s)
+  }
+}
+
+fn read_page(response: web.Response) -> Page {
+  if response.end is :over_limit(_) { fail Failure.lasting("sent a page that's too large") }
+  if response.truncated { fail Failure.passing("its page broke off", 0s) }
+
+  json.decode<Page>(response.body) catch e {
+    reason = "sent a page that can't be read: {e}"
+    fail if response.maybe_truncated {
+      Failure.passing(reason, 0s)
+    } else {
+      Failure.lasting(reason)
+    }
+  }
+}
+
+fn refusal(response: web.Response) -> Failure {
+  reason = "responded with status {response.status}"
+  if requested_delay(response) is some(delay) { return :passing(reason, delay) }
+  if response.status is 408 | 425 | 429 | 500..=599 {
+    :passing(reason, 0s)
+  } else {
+    :lasting(reason)
+  }
+}
+
+// A date in Retry-After is by the archive's clock, which ours may be ahead of.
+fn requested_delay(response: web.Response) -> Duration? {
+  now = Clock.now()
+  archive_now = if response.header("date") is some(date) {
+    time.parse_http(date, now)
+  } else {
+    none
+  }
+
+  response.retry_after(archive_now else now, limit: forever)
+}

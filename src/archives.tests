@@ -1,0 +1,66 @@
+import ./samples { sale }
+
+const one_sale = """
+  \{"sales": [\{"date": "2026-01-05", "house": "Harlow", "auction": "A1", "lot": "7",
+  "title": "Vase", "price": 1200, "currency": "GBP", "extra": true}], "next": "p2"}
+  """
+
+fn north() -> Archive { Archive.new("north", "https://north.example/v1", 5s) }
+
+fn page_from(outcome: web.SendResult) -> Page {
+  with Http = web.FakeHttp { replies: [outcome] } { north().request_page("vase", none) }
+}
+
+test "a page is read" {
+  expect page_from(web.reply(200, one_sale)) == Page { sales: [sale(5, 7)], next: "p2" }
+  expect page_from(web.reply(200, each(`{"sales":[]}`, `{"sales":[],"next":null}`)))
+    == Page { sales: [], next: none }
+}
+
+test "the search and the cursor can hold any text" {
+  var http = web.FakeHttp { replies: [web.reply(200, one_sale)] }
+  with Http = edit http { _ = north().request_page("Gallé & co", "a+b=/#") }
+  expect http.sent[0].url
+    == "https://north.example/v1/sales?q=Gall%C3%A9%20%26%20co&cursor=a%2Bb%3D%2F%23"
+}
+
+test "a page that breaks the interface isn't worth asking for again" {
+  body = each(
+    "<html>",
+    "\{}",
+    one_sale.replace("01-05", "02-30"),
+    one_sale.replace("Harlow", " "),
+    one_sale.replace("p2", ""),
+  )
+  expect page_from(web.reply(200, body)) fails Failure.lasting(_)
+}
+
+test "a page that may have been cut off is" {
+  body = copy one_sale.bytes[..40]
+  response = each(
+    web.Response { status: 200, body, maybe_truncated: true },
+    web.Response { status: 200, body, truncated: true },
+  )
+  expect page_from(:response(response)) fails Failure.passing(_, _)
+}
+
+test "only some failures may pass" {
+  expect page_from(web.reply(each(408, 429, 500, 503))) fails Failure.passing(_, 0s)
+  expect page_from(each(:timed_out, :lost(:no_response))) fails Failure.passing(_, 0s)
+  expect page_from(web.reply(each(204, 301, 400, 403, 404))) fails Failure.lasting(_)
+  expect page_from(:not_sent(:tls_mismatch)) fails Failure.lasting(_)
+}
+
+test "a delay is taken in full, with any refusal" {
+  expect page_from(web.reply(each(403, 429, 503), headers: [
+    ("retry-after", "172800"),
+  ])) fails Failure.passing(_, 48h)
+}
+
+test "a delay that's given as a date goes by the archive's clock" {
+  headers: [(Str, Str)] = [
+    ("date", "Sun, 06 Nov 1994 08:49:00 GMT"),
+    ("retry-after", "Sun, 06 Nov 1994 08:49:30 GMT"),
+  ]
+  expect page_from(web.reply(503, headers: headers)) fails Failure.passing(_, 30s)
+}
