@@ -120,3 +120,18 @@ pub fn Search.add_page(edit self, archive: Size, sales: [Sale], is_last: Bool) -
 
   true
 }
+
+pub fn Search.snapshot(self) -> Search { self }
+
+// The archives that might still have a better sale. One that failed isn't among them if the others
+// have since filled the list with sales that it couldn't pass.
+pub fn Search.unfinished(self) -> List<Int> {
+  claim every archive in 0..@remainders.size { result.has(archive) == @could_improve(archive) }
+
+  var archives = List<Int>()
+  for archive in 0..@remainders.size {
+    if @could_improve(archive) { archives.push(archive) }
+  }
+
+  archives
+}

@@ -1,0 +1,181 @@
+// These tests run the real main against fake archives, on a simulated network and clock.
+import json
+import server/scenarios {
+  CommandResult, FakeResponse, PeerRequest, Peers, peer_address, run_command,
+}
+import ./archives { Page }
+import ./sales { Sale }
+import ./samples { sale }
+
+with scenarios
+
+// ## The fake archives
+
+const page_size = 2
+
+// `replies` replaces the answers to some requests, by their number from 0.
+data FakeArchive {
+  sales: List<Sale>,
+  delay_ms: Int = 0,
+  replies: Map<Int, FakeResponse> = Map(),
+  asked_at: List<Moment> = [],
+}
+
+shared type FakeArchives { by_name: Map<Text, FakeArchive> = Map() }
+
+FakeArchives is Peers {
+  fn respond(edit self, request: PeerRequest) -> FakeResponse {
+    expect request.route == ["GET", "sales"] and request.query.get("q") == "blue vase"
+    edit archive = @by_name.get(request.peer) else panic("no such archive")
+    archive.asked_at.push(request.at)
+    if archive.replies.get(archive.asked_at.size - 1) is some(reply) { return reply }
+
+    start = (request.query.get("cursor") else "0").to_int() else panic("not our cursor")
+    end = min(start + page_size, archive.sales.size)
+    page = Page {
+      sales: archive.sales[start..end],
+      next: if end < archive.sales.size { "{end}" } else { none },
+    }
+
+    FakeResponse { body: json.encode(page), delay_ms: archive.delay_ms }
+  }
+}
+
+with Peers = FakeArchives {}
+
+// Adds an archive that has a sale on each of these days. Its lot numbers are its own.
+fn add_archive(name: Str, days: [Int], delay_ms: Int = 0, replies: [(Int, FakeResponse)] = []) {
+  var sales = List<Sale>()
+  for day in days {
+    sales.push(sale(day, 100 * (Peers.by_name.size + 1) + sales.size))
+  }
+
+  Peers.by_name[name] = FakeArchive { sales, delay_ms, replies: Map.of(replies, each => each) }
+  _ = peer_address(name)
+}
+
+fn asked_at(name: Str) -> List<Moment> {
+  (Peers.by_name.get(name) else panic("no such archive")).asked_at
+}
+
+// ## Running the command
+
+fn scene(story: fn()) { scenarios.run(main, autostart: false, story) }
+
+// The arguments for a search of every archive that's been added.
+fn arguments(options: Str) -> Text {
+  addresses = Peers.by_name.keys().map(name => "-a {name}={peer_address(name)}")
+  "'blue vase' {options} {addresses.join(" ")}"
+}
+
+fn search(options: Str) -> CommandResult { run_command(arguments(options)) }
+
+// The day of the month of each sale that was printed.
+fn days(table: Str) -> List<Int> {
+  table.lines().map(line => line[8..10].to_int() else panic("not a date"))
+}
+
+// ## Paging and merging
+
+test "the newest sales are merged, and no page is asked for in vain" {
+  scene(() => {
+    add_archive("north", [30, 28, 26, 24, 22, 20])
+    add_archive("south", [29, 3, 2, 1])
+    expect search("-n 3") == CommandResult {
+      stdout: """
+        2026-01-30  1,200.00 GBP  Vase  Harlow, A1, lot 100  north
+        2026-01-29  1,200.00 GBP  Vase  Harlow, A1, lot 200  south
+        2026-01-28  1,200.00 GBP  Vase  Harlow, A1, lot 101  north
+
+        """,
+      stderr: "Found 3 of 3 comparables. No archive has a newer one.\n",
+    }
+
+    expect asked_at("south").size == 1
+  })
+}
+
+test "a slow archive is waited for, since it may have the newest sales" {
+  scene(() => {
+    add_archive("quick", [9, 8, 7, 6])
+    add_archive("slow", [30, 29, 28, 27, 26, 25], delay_ms: 9000)
+    expect days(search("-n 3").stdout) == [30, 29, 28]
+    expect asked_at("quick").size == 2 and asked_at("slow").size == 2
+  })
+}
+
+test "the archives are asked at the same time" {
+  scene(() => {
+    for name in ["a", "b", "c"] { add_archive(name, [4, 3, 2, 1], delay_ms: 5000) }
+    start = Clock.now()
+    run = search("-n 20")
+    expect Clock.now() - start < 11s
+    expect run.exit_code == 0
+    expect run.stderr == "Found 12 of 20 comparables. The archives have no more.\n"
+  })
+}
+
+test "an archive that refuses is named, and the rest is printed" {
+  scene(() => {
+    add_archive("north", [9, 7, 5], replies: [(1, FakeResponse { status: 404 })])
+    add_archive("south", [8, 6])
+    run = search("")
+    expect run.exit_code == 1 and days(run.stdout) == [9, 8, 7, 6]
+    expect run.stderr.lines() == [
+      "Unfinished: north (read back to 2026-01-07): responded with status 404",
+      "Found 4 of 10 comparables. The list may be missing sales.",
+    ]
+  })
+}
+
+test "an archive that failed isn't unfinished if it turns out not to matter" {
+  scene(() => {
+    add_archive("old", [3, 2, 1], replies: [(1, FakeResponse { status: 404 })])
+    add_archive("new", [9, 8, 7], delay_ms: 1000)
+    run = search("-n 3")
+    expect asked_at("old").size == 2
+    expect run.exit_code == 0 and days(run.stdout) == [9, 8, 7]
+  })
+}
+
+test "an archive that's out of order, or goes in circles, is left unfinished" {
+  scene(() => {
+    add_archive("jumbled", [5, 4, 6, 3])
+    same_page = FakeResponse { body: `{"sales":[],"next":"again"}` }
+    add_archive("stuck", [], replies: [(0, same_page), (1, same_page)])
+    run = search("")
+    expect run.exit_code == 1 and days(run.stdout) == [5, 4]
+    expect run.stderr.lines()[..2] == [
+      "Unfinished: jumbled: sent sales that aren't newest first",
+      "Unfinished: stuck: its pages go round in a circle",
+    ]
+  })
+}
+
+test "a title can't add a line or control the terminal" {
+  scene(() => {
+    sly = Sale { ..sale(5, 1), title: "Vase\n2026-01-31\u{1b}[2J" }
+    page = FakeResponse { body: json.encode(Page { sales: [sly], next: none }) }
+    add_archive("north", [], replies: [(0, page)])
+    run = search("")
+    expect days(run.stdout) == [5] and not run.stdout.contains("\u{1b}")
+  })
+}
+
+test "a wrong command line is refused" {
+  scene(() => {
+    run = run_command(
+      each(
+        "vase",
+        "' ' -a a=http://a.example",
+        "vase -a a=http://a.example -n 0",
+        "vase -a a=http://a.example --timeout 0s",
+        "vase -a http://a.example",
+        "vase -a =http://a.example",
+        "vase -a a=ftp://a.example",
+        "vase -a a=http://a.example -a a=http://b.example",
+      )
+    )
+    expect run.exit_code == 2 and run.stdout == ""
+  })
+}

@@ -1,0 +1,56 @@
+// What the appraiser reads. Text from an archive can't add a line or reach the terminal's controls.
+import printf
+import unicode
+import ./archives { Archive }
+import ./collector { Collection }
+
+pub fn sales_table(found: Collection, archives: [Archive]) -> Text {
+  var rows: List<List<Text>> = []
+  for listing in found.search.shortlist.listings {
+    sale = listing.sale
+    rows.push([
+      "{sale.date}",
+      "{sale.price.text().with_commas()} {sale.currency}",
+      sale.title,
+      "{sale.house}, {sale.auction}, lot {sale.lot}",
+      archives[listing.archive].name,
+    ])
+  }
+
+  unicode.format_table(rows, [:left, :right])
+}
+
+// A line for each archive that was left unfinished, and then one that sums up.
+pub fn summary(found: Collection, archives: [Archive]) -> Text {
+  unfinished = found.search.unfinished()
+  var lines = unfinished.map(position => unfinished_line(found, archives[position], position))
+
+  list = found.search.shortlist
+  count = "Found {list.listings.size} of {list.wanted.with_noun("comparable", "comparables")}."
+  lines.push(
+    if not unfinished.is_empty() {
+      "{count} The list may be missing sales."
+    } else if list.listings.size < list.wanted {
+      "{count} The archives have no more."
+    } else {
+      "{count} No archive has a newer one."
+    }
+  )
+
+  lines.join("\n")
+}
+
+fn unfinished_line(found: Collection, archive: Archive, position: Int) -> Text {
+  reason = match found.endings[position] {
+    :gave_up(why) => why
+    :canceled => "interrupted"
+    :not_needed => panic("an archive that was dropped can't be needed again")
+  }
+
+  progress = match found.search.remainders[position] {
+    :on_or_before(date) => " (read back to {date})"
+    :any_date | :nothing => ""
+  }
+
+  printf.replace_control_chars("Unfinished: {archive.name}{progress}: {reason}")
+}
