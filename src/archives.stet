@@ -11,8 +11,9 @@ pub type Cursor = Text where not it.is_empty(), "can't be empty"
 // `next` asks for the following page, and is none on the last.
 pub data Page is Json { sales: List<Sale>, next: Cursor? }
 
-// Why a request didn't bring a page.
-pub type Failure =
+// What came of one request. A failure is either passing or lasting.
+pub type Reply =
+  | page(Page)
   | passing(reason: Text, delay: Duration)  // It may work again, after at least this delay.
   | lasting(reason: Text)
   | canceled
@@ -23,7 +24,7 @@ pub fn Archive.new(name: Str, url: Url, timeout: Duration) -> Archive {
 }
 
 // Makes one attempt to get a page. With no cursor, it's the first page.
-pub fn Archive.request_page(self, query: Str, cursor: Cursor?) -> Page {
+pub fn Archive.request_page(self, query: Str, cursor: Cursor?) -> Reply {
   path: Url = if cursor is some(place) {
     "/sales?q={query}&cursor={place}"
   } else {
@@ -36,31 +37,29 @@ pub fn Archive.request_page(self, query: Str, cursor: Cursor?) -> Page {
     :response(response) => if response.status == 200 {
       read_page(response)
     } else {
-      fail refusal(response)
+      refusal(response)
     }
-    :canceled(_) => fail Failure.canceled
-    :timed_out | :not_sent(:timed_out) => fail Failure.passing("timed out", 0s)
-    :not_sent(why) if why.is_lasting() => fail Failure.lasting(outcome.describe())
-    :invalid(_) | :too_large(_, _) => fail Failure.lasting(outcome.describe())
-    :not_sent(_) | :lost(_) | :truncated(_, _) => fail Failure.passing(outcome.describe(), 0s)
+    :canceled(_) => :canceled
+    :timed_out | :not_sent(:timed_out) => :passing("timed out", 0s)
+    :not_sent(why) if why.is_lasting() => :lasting(outcome.describe())
+    :invalid(_) | :too_large(_, _) => :lasting(outcome.describe())
+    :not_sent(_) | :lost(_) | :truncated(_, _) => :passing(outcome.describe(), 0s)
   }
 }
 
-fn read_page(response: web.Response) -> Page {
-  if response.end is :over_limit(_) { fail Failure.lasting("sent a page that's too large") }
-  if response.truncated { fail Failure.passing("its page broke off", 0s) }
+fn read_page(response: web.Response) -> Reply {
+  if response.end is :over_limit(_) { return :lasting("sent a page that's too large") }
+  if response.truncated { return :passing("its page broke off", 0s) }
 
-  json.decode<Page>(response.body) catch e {
+  page = json.decode<Page>(response.body) catch e {
     reason = "sent a page that can't be read: {e}"
-    fail if response.maybe_truncated {
-      Failure.passing(reason, 0s)
-    } else {
-      Failure.lasting(reason)
-    }
+    return if response.maybe_truncated { :passing(reason, 0s) } else { :lasting(reason) }
   }
+
+  :page(page)
 }
 
-fn refusal(response: web.Response) -> Failure {
+fn refusal(response: web.Response) -> Reply {
   reason = "responded with status {response.status}"
   if requested_delay(response) is some(delay) { return :passing(reason, delay) }
   if response.status is 408 | 425 | 429 | 500..=599 {

@@ -7,14 +7,14 @@ const one_sale = """
 
 fn north() -> Archive { Archive.new("north", "https://north.example/v1", 5s) }
 
-fn page_from(outcome: web.SendResult) -> Page {
+fn reply_to(outcome: web.SendResult) -> Reply {
   with Http = web.FakeHttp { replies: [outcome] } { north().request_page("vase", none) }
 }
 
 test "a page is read" {
-  expect page_from(web.reply(200, one_sale)) == Page { sales: [sale(5, 7)], next: "p2" }
-  expect page_from(web.reply(200, each(`{"sales":[]}`, `{"sales":[],"next":null}`)))
-    == Page { sales: [], next: none }
+  expect reply_to(web.reply(200, one_sale)) == :page(Page { sales: [sale(5, 7)], next: "p2" })
+  expect reply_to(web.reply(200, each(`{"sales":[]}`, `{"sales":[],"next":null}`)))
+    == :page(Page { sales: [], next: none })
 }
 
 test "the search and the cursor can hold any text" {
@@ -32,29 +32,28 @@ test "a page that breaks the interface isn't worth asking for again" {
     one_sale.replace("Harlow", " "),
     one_sale.replace("p2", ""),
   )
-  expect page_from(web.reply(200, body)) fails Failure.lasting(_)
+  expect reply_to(web.reply(200, body)) is :lasting(_)
 }
 
-test "a page that may have been cut off is" {
+test "a page that may have been cut off is worth asking for again" {
   body = copy one_sale.bytes[..40]
   response = each(
     web.Response { status: 200, body, maybe_truncated: true },
     web.Response { status: 200, body, truncated: true },
   )
-  expect page_from(:response(response)) fails Failure.passing(_, _)
+  expect reply_to(:response(response)) is :passing(_, _)
 }
 
 test "only some failures may pass" {
-  expect page_from(web.reply(each(408, 429, 500, 503))) fails Failure.passing(_, 0s)
-  expect page_from(each(:timed_out, :lost(:no_response))) fails Failure.passing(_, 0s)
-  expect page_from(web.reply(each(204, 301, 400, 403, 404))) fails Failure.lasting(_)
-  expect page_from(:not_sent(:tls_mismatch)) fails Failure.lasting(_)
+  expect reply_to(web.reply(each(408, 429, 500, 503))) is :passing(_, 0s)
+  expect reply_to(each(:timed_out, :lost(:no_response))) is :passing(_, 0s)
+  expect reply_to(web.reply(each(204, 301, 400, 403, 404))) is :lasting(_)
+  expect reply_to(:not_sent(:tls_mismatch)) is :lasting(_)
 }
 
 test "a delay is taken in full, with any refusal" {
-  expect page_from(web.reply(each(403, 429, 503), headers: [
-    ("retry-after", "172800"),
-  ])) fails Failure.passing(_, 48h)
+  expect reply_to(web.reply(each(403, 429, 503), headers: [("retry-after", "172800")]))
+    is :passing(_, 48h)
 }
 
 test "a delay that's given as a date goes by the archive's clock" {
@@ -62,5 +61,5 @@ test "a delay that's given as a date goes by the archive's clock" {
     ("date", "Sun, 06 Nov 1994 08:49:00 GMT"),
     ("retry-after", "Sun, 06 Nov 1994 08:49:30 GMT"),
   ]
-  expect page_from(web.reply(503, headers: headers)) fails Failure.passing(_, 30s)
+  expect reply_to(web.reply(503, headers: headers)) is :passing(_, 30s)
 }

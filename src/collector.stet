@@ -1,8 +1,18 @@
 // Pages through all the archives at once, with a task for each.
+import backoff
+import io
+import printf
 import tasks
 import ./archives { Archive, Cursor, Page }
 import ./search { Search }
 import ./shortlist { Count }
+
+// The pause before a retry doubles from the first to the longest, unless the archive asks for more.
+const first_pause = 500ms
+const longest_pause = 8s
+
+// `max_attempts` is for each page.
+pub data Job { query: Text, wanted: Count, max_attempts: Count }
 
 // Why an archive's task ended.
 pub type Ending = not_needed | gave_up(reason: Text) | canceled
@@ -12,34 +22,69 @@ pub data Collection { search: Search, endings: List<Ending> }
 
 shared port Findings = Search { add_page, could_improve, snapshot }
 
-pub fn collect(archives: [Archive], query: Str, wanted: Count) -> Collection {
-  with Findings = Search.new(wanted, archives.size) {
-    endings =
-      tasks.map_index(archives.size, position => read_archive(archives[position], position, query))
+pub fn collect(archives: [Archive], job: Job) -> Collection {
+  with Findings = Search.new(job.wanted, archives.size) {
+    endings = tasks.map_index(archives.size, position => {
+      read_archive(archives[position], position, job)
+    })
+
     Collection { search: Findings.snapshot(), endings }
   }
 }
 
-fn read_archive(archive: Archive, position: Size, query: Str) -> Ending {
+fn read_archive(archive: Archive, position: Size, job: Job) -> Ending {
   var cursor: Cursor? = none, used_cursors = Set<Text>()
-  while Findings.could_improve(position) {
-    page = archive.request_page(query, cursor) catch failure {
-      return match failure {
-        :passing(reason, _) | :lasting(reason) => :gave_up(reason)
-        :canceled => :canceled
-      }
-    }
-
+  loop {
+    page = fetch_page(archive, position, job, cursor) catch ending { return ending }
     if not Findings.add_page(position, page.sales, is_last: page.next is none) {
       return :gave_up("sent sales that aren't newest first")
     }
 
-    if page.next is some(next) and not used_cursors.add(next) {
-      return :gave_up("its pages go round in a circle")
-    }
+    next = page.next else return :not_needed
+    if not used_cursors.add(next) { return :gave_up("its pages go round in a circle") }
+    cursor = next
+  }
+}
 
-    cursor = page.next
+// Asks for one page until it comes. Fails with the Ending if there's a reason to stop first.
+fn fetch_page(archive: Archive, position: Size, job: Job, cursor: Cursor?) -> Page {
+  claim Archive.request_page.calls.size <= job.max_attempts
+
+  // Each attempt follows a check of its own that the archive still matters.
+  claim before Archive.request_page(_, _, _) {
+    last Findings.could_improve(position) returned true
+      and Findings.could_improve.calls.size == Archive.request_page.calls.size + 1
   }
 
-  :not_needed
+  // Each retry follows a whole wait of its own, for at least as long as the archive asked.
+  claim before Archive.request_page(_, _, _) {
+    wait_out.calls.size == Archive.request_page.calls.size
+      and if last Archive.request_page returned :passing(_, delay) {
+        last wait_out(pause) returned true and pause >= delay
+      }
+  }
+
+  var attempts = 0
+  while Findings.could_improve(position) {
+    invariant Archive.request_page.calls.size == attempts < job.max_attempts
+
+    attempts += 1
+    match archive.request_page(job.query, cursor) {
+      :page(page) => return page
+      :canceled => fail Ending.canceled
+      :lasting(reason) => fail Ending.gave_up(reason)
+      :passing(reason, _) if attempts >= job.max_attempts =>
+        fail Ending.gave_up("{reason}, after {attempts.with_noun("attempt", "attempts")}")
+      :passing(reason, delay) => {
+        pause = max(delay, backoff.delay_after(attempts, first_pause, longest_pause))
+        io.print_error(printf.replace_control_chars("Retrying {archive.name} in {pause}: {reason}"))
+        if not wait_out(pause) { fail Ending.canceled }
+      }
+    }
+  }
+
+  fail Ending.not_needed
 }
+
+// Returns false if the task was canceled first.
+fn wait_out(pause: Duration) -> Bool { tasks.sleep(pause) is :woke }

@@ -14,6 +14,7 @@ data Options {
   archives: Addresses,     // an archive to search. Ties go to the one that's named first
   count: Count = 10,       // how many sales to find
   timeout: Timeout = 10s,  // how long to wait for each reply
+  attempts: Count = 5,     // how many times to ask for a page before giving up on its archive
 }
 
 Options is cli.Cli {
@@ -47,11 +48,14 @@ fn named_archives(options: Options) -> List<Archive> {
 fn main() -> u8 {
   options = cli.read<Options>("comparables") catch e { return cli.report(e) }
   archives = named_archives(options) catch e { return cli.report(e) }
-
-  // The summary reports failures by the archive's name, so the client needn't log them.
-  found = with Http = client.new_pool(quiet: true) {
-    collector.collect(archives, options.query, options.count)
+  job = collector.Job {
+    query: options.query,
+    wanted: options.count,
+    max_attempts: options.attempts,
   }
+
+  // Failures are reported by the archive's name, so the client needn't log them.
+  found = with Http = client.new_pool(quiet: true) { collector.collect(archives, job) }
 
   io.write_stdout(report.sales_table(found, archives)) catch e {
     return io.report(exit_output_lost, "comparables: output was lost: {e}")

@@ -1,7 +1,7 @@
 // These tests run the real main against fake archives, on a simulated network and clock.
 import json
 import server/scenarios {
-  CommandResult, FakeResponse, PeerRequest, Peers, peer_address, run_command,
+  CommandResult, FakeResponse, PeerRequest, Peers, peer_address, run_command, set_peer,
 }
 import ./archives { Page }
 import ./sales { Sale }
@@ -170,6 +170,7 @@ test "a wrong command line is refused" {
         "' ' -a a=http://a.example",
         "vase -a a=http://a.example -n 0",
         "vase -a a=http://a.example --timeout 0s",
+        "vase -a a=http://a.example --attempts 0",
         "vase -a http://a.example",
         "vase -a =http://a.example",
         "vase -a a=ftp://a.example",
@@ -177,5 +178,61 @@ test "a wrong command line is refused" {
       )
     )
     expect run.exit_code == 2 and run.stdout == ""
+  })
+}
+
+// ## Retries
+
+fn busy_for(seconds: Int) -> FakeResponse {
+  FakeResponse { status: 429, headers: [("retry-after", "{seconds}")] }
+}
+
+test "a delay is honored while the others carry on" {
+  scene(() => {
+    add_archive("busy", [30, 29, 28], replies: [(1, busy_for(120))])
+    add_archive("free", [9, 8, 7, 6, 5, 4], delay_ms: 1000)
+    run = search("")
+    expect run.exit_code == 0 and days(run.stdout) == [30, 29, 28, 9, 8, 7, 6, 5, 4]
+    expect run.stderr.lines()[0] == "Retrying busy in 120s: responded with status 429"
+
+    busy = asked_at("busy")
+    expect busy.size == 3 and 120s <= busy[2] - busy[1] < 121s
+    expect asked_at("free")[2] - busy[0] < 3s
+  })
+}
+
+test "a source that keeps timing out is given up on, and its earlier pages are kept" {
+  scene(() => {
+    late = FakeResponse { delay_ms: 60_000 }
+    add_archive("stuck", [9, 7, 5], replies: [(1, late), (2, late), (3, late)])
+    add_archive("fine", [8, 6])
+    run = search("--attempts 3 --timeout 2s")
+    expect run.exit_code == 1 and days(run.stdout) == [9, 8, 7, 6]
+    expect run.stderr.lines() == [
+      "Retrying stuck in 500ms: timed out",
+      "Retrying stuck in 1s: timed out",
+      "Unfinished: stuck (read back to 2026-01-07): timed out, after 3 attempts",
+      "Found 4 of 10 comparables. The list may be missing sales.",
+    ]
+    expect asked_at("stuck").size == 4
+  })
+}
+
+test "each page gets its own attempts" {
+  scene(() => {
+    broken = FakeResponse { status: 500 }
+    add_archive("shaky", [6, 5, 4, 3, 2, 1], replies: [(0, broken), (2, broken), (4, broken)])
+    run = search("--attempts 2")
+    expect run.exit_code == 0 and days(run.stdout) == [6, 5, 4, 3, 2, 1]
+  })
+}
+
+test "an archive that never works doesn't keep the command running" {
+  scene(() => {
+    add_archive("dead", [9])
+    set_peer("dead", each(:down, :drop, :stall, :status(429), :status(503)))
+    run = search("")
+    expect run.exit_code == 1 and run.stdout == ""
+    expect run.stderr.contains("Unfinished: dead: ") and run.stderr.contains("after 5 attempts")
   })
 }
