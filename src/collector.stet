@@ -14,7 +14,7 @@ const longest_pause = 8s
 // `max_attempts` is for each page.
 pub data Job { query: Text, wanted: Count, max_attempts: Count }
 
-// Why an archive's task ended.
+// Why an archive's task ended. It may be canceled because it's no longer needed.
 pub type Ending = not_needed | gave_up(reason: Text) | canceled
 
 // `endings` has an item for each archive.
@@ -22,14 +22,27 @@ pub data Collection { search: Search, endings: List<Ending> }
 
 shared port Findings = Search { add_page, could_improve, snapshot }
 
+const page_added = tasks.Notify.new()
+
 pub fn collect(archives: [Archive], job: Job) -> Collection {
   with Findings = Search.new(job.wanted, archives.size) {
     endings = tasks.map_index(archives.size, position => {
-      read_archive(archives[position], position, job)
+      read_while_needed(archives[position], position, job)
     })
 
     Collection { search: Findings.snapshot(), endings }
   }
+}
+
+// Another archive's page can rule this one out at any time, which cuts short its request or its
+// wait.
+fn read_while_needed(archive: Archive, position: Size, job: Job) -> Ending {
+  tasks.cancel_when(
+    () => read_archive(archive, position, job),
+    () => {
+      _ = page_added.wait_until(forever, () => not Findings.could_improve(position))
+    },
+  )
 }
 
 fn read_archive(archive: Archive, position: Size, job: Job) -> Ending {
@@ -39,6 +52,8 @@ fn read_archive(archive: Archive, position: Size, job: Job) -> Ending {
     if not Findings.add_page(position, page.sales, is_last: page.next is none) {
       return :gave_up("sent sales that aren't newest first")
     }
+
+    page_added.wake_all()
 
     next = page.next else return :not_needed
     if not used_cursors.add(next) { return :gave_up("its pages go round in a circle") }

@@ -236,3 +236,28 @@ test "an archive that never works doesn't keep the command running" {
     expect run.stderr.contains("Unfinished: dead: ") and run.stderr.contains("after 5 attempts")
   })
 }
+
+// ## Dropping an archive in the middle of a wait
+
+test "an archive that can't improve the list isn't waited for" {
+  scene(() => {
+    holdup = each(busy_for(3600), FakeResponse { delay_ms: 9000 })
+    add_archive("old", [3, 2, 1], replies: [(1, holdup)])
+    add_archive("new", [9, 8, 7], delay_ms: 1000)
+    start = Clock.now()
+    run = search("-n 3")
+    expect Clock.now() - start < 3s
+    expect run.exit_code == 0 and days(run.stdout) == [9, 8, 7]
+    expect asked_at("old").size == 2
+  })
+}
+
+test "an archive that still can is waited for, however long it asks" {
+  scene(() => {
+    add_archive("busy", [30, 29, 28], replies: [(1, busy_for(3600))])
+    add_archive("free", [9, 8, 7], delay_ms: 1000)
+    run = search("-n 3")
+    expect run.exit_code == 0 and days(run.stdout) == [30, 29, 28]
+    expect asked_at("busy")[2] - asked_at("busy")[1] >= 1h
+  })
+}
