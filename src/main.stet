@@ -2,6 +2,7 @@ import cli
 import client
 import io
 import settings
+import sockets
 import ./archives { Archive }
 import ./collector
 import ./report
@@ -24,6 +25,8 @@ Options is cli.Cli {
 type Addresses = List<(Text, cli.Setting)> where it.size > 0, "give at least one"
 type Timeout = Duration where it > 0s, "has to be more than 0s"
 
+const time_to_stop = 5s
+
 const exit_unfinished: u8 = 1
 const exit_output_lost: u8 = 3
 
@@ -45,6 +48,17 @@ fn named_archives(options: Options) -> List<Archive> {
   archives
 }
 
+// Returns the exit code. The summary is printed even if the table can't be.
+fn print_results(found: collector.Collection, archives: [Archive]) -> u8 {
+  var exit_code: u8 = if found.search.unfinished().is_empty() { 0 } else { exit_unfinished }
+  io.write_stdout(report.sales_table(found, archives)) catch e {
+    exit_code = io.report(exit_output_lost, "comparables: output was lost: {e}")
+  }
+
+  io.print_error(report.summary(found, archives))
+  exit_code
+}
+
 fn main() -> u8 {
   options = cli.read<Options>("comparables") catch e { return cli.report(e) }
   archives = named_archives(options) catch e { return cli.report(e) }
@@ -54,13 +68,15 @@ fn main() -> u8 {
     max_attempts: options.attempts,
   }
 
-  // Failures are reported by the archive's name, so the client needn't log them.
-  found = with Http = client.new_pool(quiet: true) { collector.collect(archives, job) }
+  // A signal cancels the requests and the waits, and leaves what has been found.
+  (found, received) = sockets.until_signal([:int, :term, :hup], time_to_stop, () => {
+    // Failures are reported by the archive's name, so the client needn't log them.
+    with Http = client.new_pool(quiet: true) { collector.collect(archives, job) }
+  })
 
-  io.write_stdout(report.sales_table(found, archives)) catch e {
-    return io.report(exit_output_lost, "comparables: output was lost: {e}")
-  }
+  exit_code = print_results(found, archives)
 
-  io.print_error(report.summary(found, archives))
-  if found.search.unfinished().is_empty() { 0 } else { exit_unfinished }
+  // Shells expect a program to end by the signal that it received.
+  if received is some(signal) { Signals.exit_with_signal(signal) }
+  exit_code
 }

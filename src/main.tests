@@ -1,7 +1,9 @@
 // These tests run the real main against fake archives, on a simulated network and clock.
 import json
+import unix
 import server/scenarios {
   CommandResult, FakeResponse, PeerRequest, Peers, peer_address, run_command, set_peer,
+  start_command, wait,
 }
 import ./archives { Page }
 import ./sales { Sale }
@@ -259,5 +261,38 @@ test "an archive that still can is waited for, however long it asks" {
     run = search("-n 3")
     expect run.exit_code == 0 and days(run.stdout) == [30, 29, 28]
     expect asked_at("busy")[2] - asked_at("busy")[1] >= 1h
+  })
+}
+
+// ## Stopping
+
+test "an interrupt prints what was found, and names just the archives that were unfinished" {
+  scene(() => {
+    add_archive("done", [20])
+    add_archive("dropped", [2, 1, 1])
+    add_archive("waiting", [30, 29, 28], replies: [(1, busy_for(3600))])
+    add_archive("silent", [31], delay_ms: 9000)
+    process = start_command(arguments("-n 3"))
+    wait(2s)
+
+    (signal, exit_code) = each((unix.SignalKind.int, 130), (:term, 143), (:hup, 129))
+    process.signal(signal)
+    expect process.wait_for_exit(1s) == exit_code
+    expect days(process.stdout()) == [30, 29, 20]
+    expect process.stderr().lines()[1..] == [
+      "Unfinished: waiting (read back to 2026-01-29): interrupted",
+      "Unfinished: silent: interrupted",
+      "Found 3 of 3 comparables. The list may be missing sales.",
+    ]
+  })
+}
+
+test "output that's lost isn't taken for success" {
+  scene(() => {
+    add_archive("north", [9], delay_ms: 1000)
+    process = start_command(arguments(""), has_piped_output: true)
+    process.close_output()
+    expect process.wait_for_exit(5s) == 3
+    expect process.stderr().contains("output was lost") and process.stderr().contains("Found 1 of")
   })
 }
