@@ -55,7 +55,8 @@ fn print_results(found: collector.Collection, archives: [Archive]) -> u8 {
     exit_code = io.report(exit_output_lost, "comparables: output was lost: {e}")
   }
 
-  io.print_error(report.summary(found, archives))
+  // Only the summary names the unfinished archives, so losing it counts too.
+  if Stderr.write(report.summary(found, archives)) is :failed(_) { return exit_output_lost }
   exit_code
 }
 

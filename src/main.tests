@@ -1,5 +1,6 @@
 // These tests run the real main against fake archives, on a simulated network and clock.
 import json
+import sim
 import unix
 import server/scenarios {
   CommandResult, FakeResponse, PeerRequest, Peers, peer_address, run_command, set_peer,
@@ -7,7 +8,8 @@ import server/scenarios {
 }
 import ./archives { Page }
 import ./sales { Sale }
-import ./samples { sale }
+import ./samples { Day, Lot, newest_of_all, sale, stock }
+import ./shortlist { Listing }
 
 with scenarios
 
@@ -294,5 +296,73 @@ test "output that's lost isn't taken for success" {
     process.close_output()
     expect process.wait_for_exit(5s) == 3
     expect process.stderr().contains("output was lost") and process.stderr().contains("Found 1 of")
+  })
+}
+
+// ## Against the model
+
+// Each printed sale, as its date, lot and archive.
+fn printed(table: Str) -> List<Text> {
+  table.lines().map(line => "{line[..10]} {line.words().list().last_items(2).join(" ")}")
+}
+
+fn as_printed(listing: Listing) -> Text {
+  "{listing.sale.date} {listing.sale.lot} a{listing.archive}"
+}
+
+test "the list is the same whichever archives are slow or busy" (
+  a: [(Day, Lot)],
+  b: [(Day, Lot)],
+  c: [(Day, Lot)],
+) {
+  scene(() => {
+    stocks = [stock(a), stock(b), stock(c)]
+    for position, sales in stocks {
+      replies = Map.of_pairs([(Sim.below(4), busy_for(Sim.below(5)))])
+      Peers.by_name["a{position}"] = FakeArchive { sales, delay_ms: Sim.below(3000), replies }
+    }
+
+    wanted = 1 + Sim.below(8)
+    run = search("-n {wanted}")
+    expect run.exit_code == 0
+    expect printed(run.stdout) == newest_of_all(stocks, wanted).map(as_printed)
+  })
+}
+
+test "whatever fails, a sale is only missing if its archive is named" {
+  scene(() => {
+    stocks = [
+      stock([(4, 1), (3, 1), (3, 2), (2, 1), (1, 1)]),
+      stock([(4, 2), (4, 1), (3, 3), (3, 2), (3, 4), (1, 2)]),
+      stock([(4, 3), (3, 4), (2, 2), (1, 3)]),
+    ]
+    for position, sales in stocks { Peers.by_name["a{position}"] = FakeArchive { sales } }
+
+    // A command that's killed has no chance to print.
+    command = arguments("-n 7 --attempts {each(1, 3)}")
+    run = simulate(except: [:crash, :power_loss], () => run_command(command))
+
+    // The faults include a table or a summary that can't be written.
+    if run.stderr.contains("output was lost") or not run.stderr.contains("Found ") {
+      expect run.exit_code == 3
+      return
+    }
+
+    best = newest_of_all(stocks, 7)
+    expect run.exit_code == if run.stderr.contains("Unfinished") { 1 } else { 0 }
+    if run.exit_code == 0 { expect printed(run.stdout) == best.map(as_printed) }
+    for listing in best {
+      expect printed(run.stdout).has(as_printed(listing))
+        or run.stderr.contains("Unfinished: a{listing.archive}")
+    }
+  })
+}
+
+test "a summary that's lost isn't taken for one that was given" {
+  scene(() => {
+    add_archive("north", [9])
+    command = arguments("")
+    run = simulate(replay: "error(Stderr.write, 1, failed(other))", () => run_command(command))
+    expect run.exit_code == 3 and days(run.stdout) == [9]
   })
 }

@@ -37,7 +37,7 @@ pub fn summary(found: Collection, archives: [Archive]) -> Text {
     }
   )
 
-  lines.join("\n")
+  lines.join("\n") + "\n"
 }
 
 fn unfinished_line(found: Collection, archive: Archive, position: Int) -> Text {
