@@ -1,0 +1,110 @@
+#!/usr/bin/env python3
+# Runs the built program against fake archives over real sockets, for real delays, a real Ctrl-C
+# and a large search. PROGRAM is the program's path, and PORT is a free port.
+import datetime
+import http.server
+import json
+import os
+import signal
+import subprocess
+import threading
+import time
+import urllib.parse
+
+PAGE_SIZE = 100
+NEWEST = datetime.date(2026, 12, 31)
+asked_at = {}
+finished = threading.Event()
+
+
+def sale(house, number):
+    date = NEWEST - datetime.timedelta(days=number // 10)
+    return {"date": str(date), "house": house, "auction": "A1", "lot": str(number),
+            "title": "Vase", "price": 1250.5, "currency": "GBP"}
+
+
+# Every archive has endless sales, ten to a day. Its name says how it treats its second page.
+class Archives(http.server.BaseHTTPRequestHandler):
+    protocol_version = "HTTP/1.1"
+    disable_nagle_algorithm = True
+
+    def do_GET(self):
+        url = urllib.parse.urlparse(self.path)
+        name = url.path.split("/")[1]
+        start = int(urllib.parse.parse_qs(url.query).get("cursor", ["0"])[0])
+        asked_at.setdefault(name, []).append(time.monotonic())
+        if name == "busy" and len(asked_at[name]) == 2:
+            self.reply(429, b"", {"Retry-After": "2"})
+        elif name.startswith("stuck") and start > 0:
+            finished.wait(60)
+        else:
+            end = start + PAGE_SIZE
+            page = {"sales": [sale(name, number) for number in range(start, end)], "next": str(end)}
+            self.reply(200, json.dumps(page).encode(), {})
+
+    def reply(self, status, body, headers):
+        self.send_response(status)
+        for name, value in {"Content-Length": str(len(body)), **headers}.items():
+            self.send_header(name, value)
+        self.end_headers()
+        self.wfile.write(body)
+
+    def log_message(self, *_):
+        pass
+
+
+class Server(http.server.ThreadingHTTPServer):
+    request_queue_size = 128
+
+    # The program hangs up on an archive that it no longer needs.
+    def handle_error(self, *_):
+        pass
+
+
+def start(names, *options):
+    archives = [f"--archive={name}=http://127.0.0.1:{server.server_port}/{name}" for name in names]
+    return subprocess.Popen([os.environ["PROGRAM"], "vase", *archives, *options],
+                            stdout=subprocess.PIPE, stderr=subprocess.PIPE, text=True)
+
+
+def finish(process):
+    try:
+        return process.communicate(timeout=600)
+    finally:
+        process.kill()
+
+
+def test_delay():
+    process = start(["busy", "free"], "-n", "300")
+    table, messages = finish(process)
+    assert process.returncode == 0 and len(table.splitlines()) == 300, messages
+    assert asked_at["busy"][2] - asked_at["busy"][1] >= 2
+
+
+def test_interrupt():
+    process = start(["stuck"], "-n", "150", "--timeout", "60s")
+    deadline = time.monotonic() + 30
+    while len(asked_at.get("stuck", [])) < 2 and time.monotonic() < deadline:
+        time.sleep(0.01)
+    process.send_signal(signal.SIGINT)
+    table, messages = finish(process)
+    assert process.returncode == -signal.SIGINT and len(table.splitlines()) == 100, messages
+    assert messages.startswith("Unfinished: stuck (read back to 2026-12-22): interrupted\n")
+
+
+def test_large_search(count=10_000):
+    names = [f"house{number}" for number in range(10)]
+    process = start(names, "-n", str(count))
+    table, messages = finish(process)
+    assert process.returncode == 0, messages
+    expected = [[str(day * 10 + lot), name]
+                for day in range(count // 100) for name in names for lot in range(10)]
+    assert [line.split()[-2:] for line in table.splitlines()] == expected
+
+
+server = Server(("127.0.0.1", int(os.environ["PORT"])), Archives)
+threading.Thread(target=server.serve_forever, daemon=True).start()
+test_delay()
+test_interrupt()
+test_large_search()
+finished.set()
