@@ -48,6 +48,19 @@ pub spec fn Shortlist.accounts_for(self, listing: Listing) -> Bool {
   }
 }
 
+// The position of another copy of this sale. Only its own day has to be searched.
+fn Shortlist.find(self, sale: Sale) -> Int? {
+  claim (result is none) == every kept in @listings { not kept.sale.is_same_sale(sale) }
+  claim if result is some(at) {
+    0 <= at < @listings.size and @listings[at].sale.is_same_sale(sale)
+  }
+
+  start = @listings.partition_point(kept => kept.sale.date > sale.date)
+  end = @listings.partition_point(kept => kept.sale.date >= sale.date)
+  offset = try @listings[start..end].find_where(kept => kept.sale.is_same_sale(sale))
+  start + offset
+}
+
 // Puts a listing in its place, if it earns one. It goes after any others of the same rank, so an
 // archive's own order is kept within a day.
 pub fn Shortlist.offer(edit self, listing: Listing) {
@@ -70,7 +83,7 @@ pub fn Shortlist.offer(edit self, listing: Listing) {
   rank = listing.rank()
   if not @has_room_for(rank) { return }
 
-  if @listings.find_where(kept => kept.sale.is_same_sale(listing.sale)) is some(twin) {
+  if @find(listing.sale) is some(twin) {
     if not rank.beats(@listings[twin].rank()) { return }
     _ = @listings.remove(twin)
   } else if @listings.size == @wanted {
