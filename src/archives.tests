@@ -30,6 +30,7 @@ test "a page that breaks the interface isn't worth asking for again" {
     "\{}",
     one_sale.replace("01-05", "02-30"),
     one_sale.replace("Harlow", " "),
+    one_sale.replace("1200", "-1"),
     one_sale.replace("p2", ""),
   )
   expect reply_to(web.reply(200, body)) is :lasting(_)

@@ -3,7 +3,7 @@ import json { Json }
 import time
 
 pub type Name = Text where not it.is_blank(), "can't be blank"
-pub type Price = Decimal(2)
+pub type Price = Decimal(2) where it >= 0, "can't be negative"
 
 pub data Sale is Json {
   date: time.Date,
