@@ -20,6 +20,8 @@ pub fn Listing.rank(self) -> Rank { Rank { date: @sale.date, archive: @archive }
 
 pub type Shortlist { pub readonly wanted: Count, pub readonly listings: List<Listing> }
   claim @listings.size <= @wanted
+  // Newest first, whatever `Rank.beats` says.
+  claim every i in 0..@listings.size, j in 0..i { @listings[i].sale.date <= @listings[j].sale.date }
   claim every i in 0..@listings.size, j in 0..i {
     not @listings[i].rank().beats(@listings[j].rank())
   }
