@@ -16,3 +16,17 @@
    up the others.
 6. If an archive keeps failing, or I interrupt, I still get what was found, and I'm told of every
    archive that might have had something better.
+
+## Other rules
+- A timeout, a failed connection, a reply that broke off, a 408, 425, 429 or 5xx, and any refusal
+  with a Retry-After are retried. Any other status, including a redirect, ends that archive at once,
+  and so does a certificate that isn't trusted or a page that breaks the interface.
+- A reply that asks for a delay uses up an attempt, like any other failure.
+- A Retry-After date is measured from the reply's Date header, if it has one.
+- A page is used whole or not at all. An archive's earlier pages are kept when it fails.
+- An archive that failed isn't reported as unfinished if its dates show that it couldn't have
+  improved the final list. One whose sales were out of order always is.
+- An archive that repeats a cursor is given up on. One that keeps sending new cursors is followed
+  for as long as it could improve the list, even if its pages are empty.
+- Two archives can't have the same name.
+- SIGTERM and SIGHUP stop the search as Ctrl-C does.
