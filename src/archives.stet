@@ -4,6 +4,8 @@ import time
 import web
 import ./sales { Sale }
 
+const max_page_bytes = 16 << 20
+
 pub type Archive { pub readonly name: Text, api: web.Client }
 
 pub type Cursor = Text where not it.is_empty(), "can't be empty"
@@ -32,7 +34,8 @@ pub fn Archive.request_page(self, query: Str, cursor: Cursor?) -> Reply {
   }
 
   // Without `truncate_body`, a refusal whose body broke off would lose its Retry-After header.
-  outcome = @api.send(path, web.Request { decompress: true, truncate_body: true })
+  request = web.Request { decompress: true, max_body: max_page_bytes, truncate_body: true }
+  outcome = @api.send(path, request)
   match outcome {
     :response(response) => if response.status == 200 {
       read_page(response)
@@ -48,8 +51,11 @@ pub fn Archive.request_page(self, query: Str, cursor: Cursor?) -> Reply {
 }
 
 fn read_page(response: web.Response) -> Reply {
-  if response.end is :over_limit(_) { return :lasting("sent a page that's too large") }
-  if response.truncated { return :passing("its page broke off", 0s) }
+  // With `truncate_body`, `response.end` doesn't say why a body was cut, but its size does.
+  if response.truncated {
+    if response.body.size >= max_page_bytes { return :lasting("sent a page that's too large") }
+    return :passing("its page broke off", 0s)
+  }
 
   page = json.decode<Page>(response.body) catch e {
     reason = "sent a page that can't be read: {e}"

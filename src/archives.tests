@@ -45,6 +45,12 @@ test "a page that may have been cut off is worth asking for again" {
   expect reply_to(:response(response)) is :passing(_, _)
 }
 
+test "a page may fill 16 MiB, and one that's larger isn't worth asking for again" {
+  largest = `{"sales":[]}`.pad_end(16 << 20)
+  expect reply_to(web.reply(200, largest)) is :page(_)
+  expect reply_to(web.reply(200, largest + " ")) == :lasting("sent a page that's too large")
+}
+
 test "only some failures may pass" {
   expect reply_to(web.reply(each(408, 429, 500, 503))) is :passing(_, 0s)
   expect reply_to(each(:timed_out, :lost(:no_response))) is :passing(_, 0s)

@@ -12,6 +12,7 @@ import time
 import urllib.parse
 
 PAGE_SIZE = 100
+MAX_PAGE_BYTES = 16 << 20
 NEWEST = datetime.date(2026, 12, 31)
 asked_at = {}
 finished = threading.Event()
@@ -23,7 +24,7 @@ def sale(house, number):
             "title": "Vase", "price": 1250.5, "currency": "GBP"}
 
 
-# Every archive has endless sales, ten to a day. Its name says how it treats its second page.
+# Every archive has endless sales, ten to a day. Its name says how it misbehaves.
 class Archives(http.server.BaseHTTPRequestHandler):
     protocol_version = "HTTP/1.1"
     disable_nagle_algorithm = True
@@ -35,6 +36,8 @@ class Archives(http.server.BaseHTTPRequestHandler):
         asked_at.setdefault(name, []).append(time.monotonic())
         if name == "busy" and len(asked_at[name]) == 2:
             self.reply(429, b"", {"Retry-After": "2"})
+        elif name == "huge":
+            self.reply(200, b'{"sales":[]}'.ljust(MAX_PAGE_BYTES + 1), {})
         elif name.startswith("stuck") and start > 0:
             finished.wait(60)
         else:
@@ -92,6 +95,13 @@ def test_interrupt():
     assert messages.startswith("Unfinished: stuck (read back to 2026-12-22): interrupted\n")
 
 
+def test_page_too_large():
+    process = start(["huge"], "--timeout", "60s")
+    _, messages = finish(process)
+    assert process.returncode == 1 and len(asked_at["huge"]) == 1, messages
+    assert messages.startswith("Unfinished: huge: sent a page that's too large\n"), messages
+
+
 def test_large_search(count=10_000):
     names = [f"house{number}" for number in range(10)]
     process = start(names, "-n", str(count))
@@ -106,5 +116,6 @@ server = Server(("127.0.0.1", int(os.environ["PORT"])), Archives)
 threading.Thread(target=server.serve_forever, daemon=True).start()
 test_delay()
 test_interrupt()
+test_page_too_large()
 test_large_search()
 finished.set()
