@@ -18,9 +18,12 @@
    archive that might have had something better.
 
 ## Other rules
-- A timeout, a failed connection, a reply that broke off, a 408, 425, 429 or 5xx, and any refusal
+- A timeout, a failed connection, a page that broke off, a 408, 425, 429 or 5xx, and any refusal
   with a Retry-After are retried. Any other status, including a redirect, ends that archive at once,
   and so does a certificate that isn't trusted or a page that breaks the interface.
+- A 4xx or 5xx is judged by its status and headers, even if its body is broken. Any other refusal
+  whose body broke off ends that archive, since the HTTP client then can't say if it had a
+  Retry-After.
 - A reply that asks for a delay uses up an attempt, like any other failure.
 - A Retry-After date is measured from the reply's Date header, if it has one.
 - A page is used whole or not at all. An archive's earlier pages are kept when it fails.

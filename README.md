@@ -42,9 +42,9 @@ a wrong command line, and 3 if output was lost. After an interrupt it ends by th
      "next": "c2"}
 
 Adding `&cursor=c2` gets the next page. On the last, `next` is null or left out. A page may have any
-number of sales, even none, in up to 16 MiB. Every field of a sale is required, and a price has at
-most two decimal places. To ask for a delay, an archive refuses with a `Retry-After` header, in
-seconds or as a date.
+number of sales, even none, in up to 16 MiB, and may be sent with gzip. Every field of a sale is
+required, and a price has at most two decimal places. To ask for a delay, an archive refuses with a
+`Retry-After` header, in seconds or as a date.
 
 ## What's proved, and what's tested
 Proved, for any pages in any order:

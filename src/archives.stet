@@ -1,4 +1,5 @@
 // The HTTP interface that all the archives share. README.md describes it.
+import gzip
 import json { Json }
 import time
 import web
@@ -34,7 +35,13 @@ pub fn Archive.request_page(self, query: Str, cursor: Cursor?) -> Reply {
   }
 
   // Without `truncate_body`, a refusal whose body broke off would lose its Retry-After header.
-  request = web.Request { decompress: true, max_body: max_page_bytes, truncate_body: true }
+  // With `decompress`, so would one whose gzip is damaged, which is why `page_body` undoes that.
+  request = web.Request {
+    headers: [("accept-encoding", "gzip")],
+    max_body: max_page_bytes,
+    truncate_body: true,
+  }
+
   outcome = @api.send(path, request)
   match outcome {
     :response(response) => if response.status == 200 {
@@ -46,23 +53,42 @@ pub fn Archive.request_page(self, query: Str, cursor: Cursor?) -> Reply {
     :timed_out | :not_sent(:timed_out) => :passing("timed out", 0s)
     :not_sent(why) if why.is_lasting() => :lasting(outcome.describe())
     :invalid(_) | :too_large(_, _) => :lasting(outcome.describe())
-    :not_sent(_) | :lost(_) | :truncated(_, _) => :passing(outcome.describe(), 0s)
+    :not_sent(_) | :lost(_) | :truncated(200, _) => :passing(outcome.describe(), 0s)
+    // This refusal came without its headers, so a retry might break a delay that it asked for.
+    :truncated(_, _) => :lasting(outcome.describe())
   }
 }
 
 fn read_page(response: web.Response) -> Reply {
-  // With `truncate_body`, `response.end` doesn't say why a body was cut, but its size does.
-  if response.truncated {
-    if response.body.size >= max_page_bytes { return :lasting("sent a page that's too large") }
-    return :passing("its page broke off", 0s)
+  body = page_body(response) catch problem {
+    return match problem {
+      :too_large => :lasting("sent a page that's too large")
+      :broke_off => :passing("its page broke off", 0s)
+    }
   }
 
-  page = json.decode<Page>(response.body) catch e {
+  page = json.decode<Page>(body) catch e {
     reason = "sent a page that can't be read: {e}"
     return if response.maybe_truncated { :passing(reason, 0s) } else { :lasting(reason) }
   }
 
   :page(page)
+}
+
+type BodyProblem = too_large | broke_off
+
+fn page_body(response: web.Response) -> List<u8> {
+  // With `truncate_body`, `response.end` doesn't say why a body was cut, but its size does.
+  if response.truncated {
+    fail if response.body.size >= max_page_bytes { BodyProblem.too_large } else { :broke_off }
+  }
+
+  encoding = (response.header("content-encoding") else "identity").lower_ascii()
+  if encoding != "gzip" and encoding != "x-gzip" { return response.body }
+
+  gzip.decompress(response.body, max_output: max_page_bytes) catch e {
+    fail if e is :too_big { BodyProblem.too_large } else { :broke_off }
+  }
 }
 
 fn refusal(response: web.Response) -> Reply {

@@ -51,6 +51,34 @@ test "a page may fill 16 MiB, and one that's larger isn't worth asking for again
   expect reply_to(web.reply(200, largest + " ")) == :lasting("sent a page that's too large")
 }
 
+fn compressed_reply(take body: List<u8>, encoding: Str = "gzip") -> web.SendResult {
+  headers = web.Headers.of([("content-encoding", encoding)])
+  :response(web.Response { status: 200, headers, body })
+}
+
+test "a page may be compressed" {
+  var http = web.FakeHttp {
+    replies: [compressed_reply(gzip.compress(one_sale), each("gzip", "GZIP", "x-gzip"))],
+  }
+
+  with Http = edit http {
+    expect north().request_page("vase", none) == :page(Page { sales: [sale(5, 7)], next: "p2" })
+  }
+
+  expect http.sent[0].header("accept-encoding") == "gzip"
+}
+
+test "a compressed page is asked for again if it's damaged, but not if it's too large" {
+  expect reply_to(compressed_reply(gzip.compress(one_sale)[..40])) is :passing(_, 0s)
+  expect reply_to(compressed_reply(gzip.compress(one_sale.pad_end((16 << 20) + 1))))
+    == :lasting("sent a page that's too large")
+}
+
+test "a reply that broke off is asked for again, unless it may have asked for a delay" {
+  expect reply_to(:truncated(200, :ended_early)) is :passing(_, 0s)
+  expect reply_to(:truncated(each(202, 302), :ended_early)) is :lasting(_)
+}
+
 test "only some failures may pass" {
   expect reply_to(web.reply(each(408, 429, 500, 503))) is :passing(_, 0s)
   expect reply_to(each(:timed_out, :lost(:no_response))) is :passing(_, 0s)

@@ -2,6 +2,7 @@
 # Runs the built program against fake archives over real sockets, for real delays, a real Ctrl-C
 # and a large search. PROGRAM is the program's path, and PORT is a free port.
 import datetime
+import gzip
 import http.server
 import json
 import os
@@ -16,6 +17,15 @@ MAX_PAGE_BYTES = 16 << 20
 NEWEST = datetime.date(2026, 12, 31)
 asked_at = {}
 finished = threading.Event()
+
+# Refusals that ask for a delay and have a broken body: the status, other headers and body of each.
+GZIP = {"Content-Encoding": "gzip"}
+CUT_SHORT = {"Content-Length": "50", "Connection": "close"}
+BROKEN_REFUSALS = {
+    "cut_short": (429, CUT_SHORT, b"busy"),
+    "damaged": (503, GZIP, gzip.compress(b"busy")[:12]),
+    "redirect": (302, CUT_SHORT, b"moved"),
+}
 
 
 def sale(house, number):
@@ -36,6 +46,9 @@ class Archives(http.server.BaseHTTPRequestHandler):
         asked_at.setdefault(name, []).append(time.monotonic())
         if name == "busy" and len(asked_at[name]) == 2:
             self.reply(429, b"", {"Retry-After": "2"})
+        elif name in BROKEN_REFUSALS and len(asked_at[name]) == 1:
+            status, headers, body = BROKEN_REFUSALS[name]
+            self.reply(status, body, {"Retry-After": "2", **headers})
         elif name == "huge":
             self.reply(200, b'{"sales":[]}'.ljust(MAX_PAGE_BYTES + 1), {})
         elif name.startswith("stuck") and start > 0:
@@ -43,7 +56,11 @@ class Archives(http.server.BaseHTTPRequestHandler):
         else:
             end = start + PAGE_SIZE
             page = {"sales": [sale(name, number) for number in range(start, end)], "next": str(end)}
-            self.reply(200, json.dumps(page).encode(), {})
+            body = json.dumps(page).encode()
+            if name == "house0":
+                self.reply(200, gzip.compress(body), GZIP)
+            else:
+                self.reply(200, body, {})
 
     def reply(self, status, body, headers):
         self.send_response(status)
@@ -84,6 +101,17 @@ def test_delay():
     assert asked_at["busy"][2] - asked_at["busy"][1] >= 2
 
 
+def test_delay_with_broken_body():
+    process = start(BROKEN_REFUSALS, "-n", "1")
+    _, messages = finish(process)
+    for name in ["cut_short", "damaged"]:
+        assert asked_at[name][1] - asked_at[name][0] >= 2, messages
+
+    # The client doesn't give this one's headers, so no time is known to be safe.
+    assert len(asked_at["redirect"]) == 1 and "Unfinished: redirect: " in messages, messages
+    assert process.returncode == 1, messages
+
+
 def test_interrupt():
     process = start(["stuck"], "-n", "150", "--timeout", "60s")
     deadline = time.monotonic() + 30
@@ -115,6 +143,7 @@ def test_large_search(count=10_000):
 server = Server(("127.0.0.1", int(os.environ["PORT"])), Archives)
 threading.Thread(target=server.serve_forever, daemon=True).start()
 test_delay()
+test_delay_with_broken_body()
 test_interrupt()
 test_page_too_large()
 test_large_search()
