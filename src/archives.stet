@@ -8,6 +8,8 @@ import ./sales { Sale }
 const max_page_bytes = 16 << 20
 
 pub type Archive { pub readonly name: Text, api: web.Client }
+  // The client doesn't retry, since each new attempt has to be checked against the dates seen.
+  claim @api.retry is none
 
 pub type Cursor = Text where not it.is_empty(), "can't be empty"
 
@@ -21,33 +23,68 @@ pub type Reply =
   | lasting(reason: Text)
   | canceled
 
-// The client has no `retry`, since each new attempt has to be checked against the dates seen.
 pub fn Archive.new(name: Str, url: Url, timeout: Duration) -> Archive {
   Archive { name, api: web.Client { site: web.site(url), timeout } }
 }
 
 // Makes one attempt to get a page. With no cursor, it's the first page.
 pub fn Archive.request_page(self, query: Str, cursor: Cursor?) -> Reply {
+  claim web.Http.send.calls.size <= 1
+
+  // Without `truncate_body`, a refusal whose body broke off would lose its Retry-After header.
+  // With `decompress`, so would one whose gzip is damaged, which is why `page_body` undoes that.
+  claim before web.Client.send(_, _, request) { request.truncate_body and not request.decompress }
+
+  claim last web.Client.send returned outcome
+    and last read_reply(given) returned reply
+    and identical(given, outcome)
+    and reply == result
+
   path: Url = if cursor is some(place) {
     "/sales?q={query}&cursor={place}"
   } else {
     "/sales?q={query}"
   }
 
-  // Without `truncate_body`, a refusal whose body broke off would lose its Retry-After header.
-  // With `decompress`, so would one whose gzip is damaged, which is why `page_body` undoes that.
   request = web.Request {
     headers: [("accept-encoding", "gzip")],
     max_body: max_page_bytes,
     truncate_body: true,
   }
 
-  outcome = @api.send(path, request)
+  read_reply(@api.send(path, request))
+}
+
+// Whether acting on this reply would honor any delay that the archive asked for.
+spec fn keeps_delay(reply: Reply, outcome: web.SendResult, now: Moment) -> Bool {
+  match outcome {
+    :response(response) if response.status != 200 => {
+      sent_at = if response.header("date") is some(date) {
+        time.parse_http(date, now) else now
+      } else {
+        now
+      }
+
+      if response.retry_after(sent_at, limit: forever) is some(asked) {
+        reply is :passing(_, delay) and delay == asked
+      }
+    }
+
+    // A refusal whose headers weren't seen isn't retried.
+    :truncated(status, _) | :too_large(status, _) if status != 200 => reply is :lasting(_)
+    else => true
+  }
+}
+
+fn read_reply(outcome: web.SendResult) -> Reply {
+  claim last Clock.now returned now and keeps_delay(result, outcome, now)
+
+  now = Clock.now()
   match outcome {
     :response(response) => if response.status == 200 {
       read_page(response)
     } else {
-      refusal(response)
+      refusal(response, now)
     }
     :canceled(_) => :canceled
     :timed_out | :not_sent(:timed_out) => :passing("timed out", 0s)
@@ -91,9 +128,9 @@ fn page_body(response: web.Response) -> List<u8> {
   }
 }
 
-fn refusal(response: web.Response) -> Reply {
+fn refusal(response: web.Response, now: Moment) -> Reply {
   reason = "responded with status {response.status}"
-  if requested_delay(response) is some(delay) { return :passing(reason, delay) }
+  if requested_delay(response, now) is some(delay) { return :passing(reason, delay) }
   if response.status is 408 | 425 | 429 | 500..=599 {
     :passing(reason, 0s)
   } else {
@@ -102,8 +139,7 @@ fn refusal(response: web.Response) -> Reply {
 }
 
 // A date in Retry-After is by the archive's clock, which ours may be ahead of.
-fn requested_delay(response: web.Response) -> Duration? {
-  now = Clock.now()
+fn requested_delay(response: web.Response, now: Moment) -> Duration? {
   archive_now = if response.header("date") is some(date) {
     time.parse_http(date, now)
   } else {

@@ -80,7 +80,7 @@ test "a reply that broke off is asked for again, unless it may have asked for a 
 }
 
 test "only some failures may pass" {
-  expect reply_to(web.reply(each(408, 429, 500, 503))) is :passing(_, 0s)
+  expect reply_to(web.reply(each(408, 425, 429, 500, 503, 599))) is :passing(_, 0s)
   expect reply_to(each(:timed_out, :lost(:no_response))) is :passing(_, 0s)
   expect reply_to(web.reply(each(204, 301, 400, 403, 404))) is :lasting(_)
   expect reply_to(:not_sent(:tls_mismatch)) is :lasting(_)
@@ -97,4 +97,17 @@ test "a delay that's given as a date goes by the archive's clock" {
     ("retry-after", "Sun, 06 Nov 1994 08:49:30 GMT"),
   ]
   expect reply_to(web.reply(503, headers: headers)) is :passing(_, 30s)
+}
+
+test "without a Date that can be read, it goes by our clock" {
+  until = Moment.from_seconds(Clock.now().seconds() + 90)
+  retry_after = time.format_http(until)
+  headers: [(Str, Str)] = [(each("x-date", "date"), "today"), ("retry-after", retry_after)]
+  reply = reply_to(web.reply(503, headers: headers))
+  expect reply == :passing("responded with status 503", until - Clock.now())
+}
+
+test "a delay that's over, or can't be read, adds nothing to the usual pause" {
+  retry_after = each("0", "Sun, 06 Nov 1994 08:49:30 GMT", "soon", "-5", "")
+  expect reply_to(web.reply(429, headers: [("retry-after", retry_after)])) is :passing(_, 0s)
 }

@@ -1,6 +1,7 @@
 // These tests run the real main against fake archives, on a simulated network and clock.
 import json
 import sim
+import time
 import unix
 import server/scenarios {
   CommandResult, FakeResponse, PeerRequest, Peers, peer_address, run_command, set_peer,
@@ -202,6 +203,21 @@ test "a delay is honored while the others carry on" {
     busy = asked_at("busy")
     expect busy.size == 3 and 120s <= busy[2] - busy[1] < 121s
     expect asked_at("free")[2] - busy[0] < 3s
+  })
+}
+
+test "a delay that's given as a date lasts until then, even if the reply has no Date" {
+  scene(() => {
+    until = Moment.from_seconds(Clock.now().seconds() + 600)
+    busy = FakeResponse {
+      status: 503,
+      headers: [("retry-after", time.format_http(until))],
+      delay_ms: 4000,
+    }
+
+    add_archive("busy", [9, 8, 7], delay_ms: 5000, replies: [(1, busy)])
+    expect days(search("").stdout) == [9, 8, 7]
+    expect until <= asked_at("busy")[2] < until + 1s
   })
 }
 
