@@ -79,6 +79,11 @@ fn fetch_page(archive: Archive, position: Size, job: Job, cursor: Cursor?) -> Pa
       }
   }
 
+  // No pause is longer than README.md's 8 s, unless the archive asked for just that long.
+  claim before wait_out(pause) {
+    last Archive.request_page returned :passing(_, delay) and (pause <= 8s or pause == delay)
+  }
+
   var attempts = 0
   while Findings.could_improve(position) {
     invariant Archive.request_page.calls.size == attempts < job.max_attempts

@@ -238,6 +238,29 @@ test "a source that keeps timing out is given up on, and its earlier pages are k
   })
 }
 
+// How long an archive was left alone before each request but the first, to the half second below.
+fn pauses(name: Str) -> List<Duration> {
+  times = asked_at(name)
+  List.filled_by(times.size - 1, at => 500ms * ((times[at + 1] - times[at]).ms() / 500))
+}
+
+test "the pause doubles from half a second to 8 s, and starts again with each page" {
+  scene(() => {
+    broken = FakeResponse { status: 500 }
+    add_archive("shaky", [3, 2, 1], replies: [0, 1, 2, 3, 4, 5, 6, 8].map(at => (at, broken)))
+    expect search("--attempts 8").exit_code == 0
+    expect pauses("shaky") == [500ms, 1s, 2s, 4s, 8s, 8s, 8s, 0s, 500ms]
+  })
+}
+
+test "the pause is the longer of the usual one and the one that's asked for" {
+  scene(() => {
+    add_archive("busy", [1], replies: [(0, busy_for(0)), (1, busy_for(30)), (2, busy_for(1))])
+    expect search("").exit_code == 0
+    expect pauses("busy") == [500ms, 30s, 2s]
+  })
+}
+
 test "each page gets its own attempts" {
   scene(() => {
     broken = FakeResponse { status: 500 }
@@ -274,11 +297,12 @@ test "an archive that can't improve the list isn't waited for" {
 
 test "an archive that still can is waited for, however long it asks" {
   scene(() => {
-    add_archive("busy", [30, 29, 28], replies: [(1, busy_for(3600))])
+    delay = each(1h, 72h)
+    add_archive("busy", [30, 29, 28], replies: [(1, busy_for(delay.seconds()))])
     add_archive("free", [9, 8, 7], delay_ms: 1000)
-    run = search("-n 3")
-    expect run.exit_code == 0 and days(run.stdout) == [30, 29, 28]
-    expect asked_at("busy")[2] - asked_at("busy")[1] >= 1h
+    process = start_command(arguments("-n 3"))
+    expect process.wait_for_exit(delay + 1m) == 0 and days(process.stdout()) == [30, 29, 28]
+    expect asked_at("busy")[2] - asked_at("busy")[1] >= delay
   })
 }
 
