@@ -46,8 +46,40 @@ fn read_while_needed(archive: Archive, position: Size, job: Job) -> Ending {
 }
 
 fn read_archive(archive: Archive, position: Size, job: Job) -> Ending {
+  // It starts at the first page, and asks for each of the others by the cursor of the one before.
+  claim before fetch_page(asked, at, asked_for, cursor) {
+    identical(asked, archive)
+      and at == position
+      and asked_for == job
+      and if fetch_page called {
+        last fetch_page returned page and page.next is not none and cursor == page.next
+      } else {
+        cursor is none
+      }
+  }
+
+  // Each page that comes is taken in whole, and only one without a cursor counts as the last.
+  claim after fetch_page returned _ { Findings.add_page called }
+  claim before Findings.add_page(at, sales, is_last) {
+    last fetch_page returned page
+      and at == position
+      and sales == page.sales
+      and is_last == (page.next is none)
+      and fetch_page.calls.size == Findings.add_page.calls.size + 1
+  }
+
+  // It goes on until there's a reason to stop, however many pages there are and whatever they hold.
+  claim fetch_page failed result or match result {
+    :not_needed =>
+      last fetch_page returned page and page.next is none and last Findings.add_page returned true
+    :gave_up(_) => last Findings.add_page returned false or is_cursor_repeated()
+    :canceled => false
+  }
+
   var cursor: Cursor? = none, used_cursors = Set<Text>()
   loop {
+    invariant every used in used_cursors { cursor == used or fetch_page(cursor: used) called }
+
     page = fetch_page(archive, position, job, cursor) catch ending { return ending }
     if not Findings.add_page(position, page.sales, is_last: page.next is none) {
       return :gave_up("sent sales that aren't newest first")
@@ -61,9 +93,34 @@ fn read_archive(archive: Archive, position: Size, job: Job) -> Ending {
   }
 }
 
+// Whether the latest page points to one that was asked for already.
+spec fn is_cursor_repeated() -> Bool {
+  last fetch_page returned page and page.next is not none and fetch_page(cursor: page.next) called
+}
+
 // Asks for one page until it comes. Fails with the Ending if there's a reason to stop first.
 fn fetch_page(archive: Archive, position: Size, job: Job, cursor: Cursor?) -> Page {
   claim Archive.request_page.calls.size <= job.max_attempts
+  claim before Archive.request_page(asked, query, place) {
+    identical(asked, archive) and query == job.query and place == cursor
+  }
+
+  // A page that comes is returned, and nothing else is.
+  claim if succeeds {
+    last Archive.request_page returned :page(page) and page == result
+  }
+
+  claim if fails { Archive.request_page never returned :page(_) }
+
+  // It only stops if the archive is ruled out, has failed for good, or the task is canceled.
+  claim if fails Ending(ending) {
+    match ending {
+      :not_needed => last Findings.could_improve(position) returned false
+      :gave_up(_) => last Archive.request_page returned :lasting(_)
+        or Archive.request_page.calls.size == job.max_attempts
+      :canceled => last Archive.request_page returned :canceled or last wait_out returned false
+    }
+  }
 
   // Each attempt follows a check of its own that the archive still matters.
   claim before Archive.request_page(_, _, _) {

@@ -18,9 +18,11 @@ with scenarios
 
 const page_size = 2
 
-// `replies` replaces the answers to some requests, by their number from 0.
+// `replies` replaces the answers to some requests, by their number from 0. `page_sizes` is for the
+// first pages, and the rest have `page_size`.
 data FakeArchive {
   sales: List<Sale>,
+  page_sizes: List<Int> = [],
   delay_ms: Int = 0,
   replies: Map<Int, FakeResponse> = Map(),
   asked_at: List<Moment> = [],
@@ -35,11 +37,15 @@ FakeArchives is Peers {
     archive.asked_at.push(request.at)
     if archive.replies.get(archive.asked_at.size - 1) is some(reply) { return reply }
 
-    start = (request.query.get("cursor") else "0").to_int() else panic("not our cursor")
-    end = min(start + page_size, archive.sales.size)
+    // A cursor is a page's number and the position of its first sale.
+    cursor = request.query.get("cursor") else "0-0"
+    [number, start] =
+      cursor.split('-').filter_map(part => part.to_int()) else panic("not our cursor")
+    end = min(start + (archive.page_sizes.get(number) else page_size), archive.sales.size)
+    has_more = end < archive.sales.size or number + 1 < archive.page_sizes.size
     page = Page {
       sales: archive.sales[start..end],
-      next: if end < archive.sales.size { "{end}" } else { none },
+      next: if has_more { "{number + 1}-{end}" } else { none },
     }
 
     FakeResponse { body: json.encode(page), delay_ms: archive.delay_ms }
@@ -109,6 +115,33 @@ test "a slow archive is waited for, since it may have the newest sales" {
   })
 }
 
+test "an empty page isn't the last, wherever it comes" {
+  scene(() => {
+    var page_sizes = List.filled(6, 1)
+    page_sizes.insert(each(0..=6), 0)
+    sales = [9, 8, 7, 6, 5, 4].map(day => sale(day, 1))
+    Peers.by_name["north"] = FakeArchive { sales, page_sizes }
+    run = search("")
+    expect run.exit_code == 0 and days(run.stdout) == [9, 8, 7, 6, 5, 4]
+    expect asked_at("north").size == 7
+  })
+}
+
+test "an archive is followed for as many pages as it takes, and no more" {
+  scene(() => {
+    // One long run of empty pages, and then a sale on each.
+    page_sizes = List.filled(250, 0) + List.filled(260, 1)
+    Peers.by_name["north"] = FakeArchive {
+      sales: List.filled_by(260, lot => sale(5, lot)),
+      page_sizes,
+    }
+
+    run = search("-n 250")
+    expect run.exit_code == 0 and run.stdout.lines().size == 250
+    expect asked_at("north").size == 500
+  })
+}
+
 test "the archives are asked at the same time" {
   scene(() => {
     for name in ["a", "b", "c"] { add_archive(name, [4, 3, 2, 1], delay_ms: 5000) }
@@ -154,6 +187,16 @@ test "an archive that's out of order, or goes in circles, is left unfinished" {
       "Unfinished: jumbled: sent sales that aren't newest first",
       "Unfinished: stuck: its pages go round in a circle",
     ]
+  })
+}
+
+test "a circle of several pages is noticed too" {
+  scene(() => {
+    pages =
+      ["a", "b", "c", "a"].map(next => FakeResponse { body: json.encode(Page { sales: [], next }) })
+    add_archive("stuck", [], replies: List.filled_by(4, at => (at, pages[at])))
+    expect search("").stderr.lines()[0] == "Unfinished: stuck: its pages go round in a circle"
+    expect asked_at("stuck").size == 4
   })
 }
 
@@ -350,7 +393,7 @@ fn as_printed(listing: Listing) -> Text {
   "{listing.sale.date} {listing.sale.lot} a{listing.archive}"
 }
 
-test "the list is the same whichever archives are slow or busy" (
+test "the list is the same however the pages are cut, and whichever archives are slow or busy" (
   a: [(Day, Lot)],
   b: [(Day, Lot)],
   c: [(Day, Lot)],
@@ -359,7 +402,12 @@ test "the list is the same whichever archives are slow or busy" (
     stocks = [stock(a), stock(b), stock(c)]
     for position, sales in stocks {
       replies = Map.of_pairs([(Sim.below(4), busy_for(Sim.below(5)))])
-      Peers.by_name["a{position}"] = FakeArchive { sales, delay_ms: Sim.below(3000), replies }
+      Peers.by_name["a{position}"] = FakeArchive {
+        sales,
+        page_sizes: List.filled_by(Sim.below(8), _ => Sim.below(4)),
+        delay_ms: Sim.below(3000),
+        replies,
+      }
     }
 
     wanted = 1 + Sim.below(8)
