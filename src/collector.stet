@@ -25,6 +25,17 @@ shared port Findings = Search { add_page, could_improve, snapshot }
 const page_added = tasks.Notify.new()
 
 pub fn collect(archives: [Archive], job: Job) -> Collection {
+  // Every archive is read, once, under its own position.
+  claim read_while_needed.calls.size == archives.size
+  claim every position in 0..archives.size { read_while_needed(position: position) called }
+  claim before read_while_needed(archive, position, asked_for) {
+    position < archives.size and identical(archive, archives[position]) and asked_for == job
+  }
+
+  claim before Search.new(wanted, archive_count) {
+    wanted == job.wanted and archive_count == archives.size
+  }
+
   with Findings = Search.new(job.wanted, archives.size) {
     endings = tasks.map_index(archives.size, position => {
       read_while_needed(archives[position], position, job)
@@ -37,6 +48,11 @@ pub fn collect(archives: [Archive], job: Job) -> Collection {
 // Another archive's page can rule this one out at any time, which cuts short its request or its
 // wait.
 fn read_while_needed(archive: Archive, position: Size, job: Job) -> Ending {
+  claim read_archive.calls.size == 1 and last read_archive returned result
+  claim before read_archive(asked, at, asked_for) {
+    identical(asked, archive) and at == position and asked_for == job
+  }
+
   tasks.cancel_when(
     () => read_archive(archive, position, job),
     () => {

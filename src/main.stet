@@ -30,6 +30,13 @@ const time_to_stop = 5s
 const exit_unfinished: u8 = 1
 const exit_output_lost: u8 = 3
 
+// There's no way round the collector's claims to ask an archive, or to change what's been found.
+claim never uses network except [Archive.request_page]
+claim never uses Archive.request_page except [collector.fetch_page]
+claim never uses collector.fetch_page except [collector.read_archive]
+claim never uses collector.read_archive except [collector.read_while_needed]
+claim never uses collector.Findings.add_page except [collector.read_archive]
+
 fn bad_archive(reason: LogLine) -> cli.Error { cli.invalid("comparables", "--archive {reason}") }
 
 fn named_archives(options: Options) -> List<Archive> {
@@ -61,6 +68,8 @@ fn print_results(found: collector.Collection, archives: [Archive]) -> u8 {
 }
 
 fn main() -> u8 {
+  claim collector.collect.calls.size <= 1
+
   options = cli.read<Options>("comparables") catch e { return cli.report(e) }
   archives = named_archives(options) catch e { return cli.report(e) }
   job = collector.Job {
