@@ -157,6 +157,11 @@ fn fetch_page(archive: Archive, position: Size, job: Job, cursor: Cursor?) -> Pa
     last Archive.request_page returned :passing(_, delay) and (pause <= 8s or pause == delay)
   }
 
+  // What an archive said can't add a line, or reach the terminal's controls.
+  claim before io.print_error(line) {
+    every byte in line.bytes { byte >= ' ' and byte != 127 }
+  }
+
   var attempts = 0
   while Findings.could_improve(position) {
     invariant Archive.request_page.calls.size == attempts < job.max_attempts

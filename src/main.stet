@@ -57,6 +57,14 @@ fn named_archives(options: Options) -> List<Archive> {
 
 // Returns the exit code. The summary is printed even if the table can't be.
 fn print_results(found: collector.Collection, archives: [Archive]) -> u8 {
+  // It only reports success if no archive could improve the list, and both parts were written.
+  claim if result == 0 {
+    (every position in 0..found.search.remainders.size { not found.search.could_improve(position) })
+      and io.write_stdout returned _
+      and Stderr.write called
+      and Stderr.write never returned :failed(_)
+  }
+
   var exit_code: u8 = if found.search.unfinished().is_empty() { 0 } else { exit_unfinished }
   io.write_stdout(report.sales_table(found, archives)) catch e {
     exit_code = io.report(exit_output_lost, "comparables: output was lost: {e}")

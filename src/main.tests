@@ -210,6 +210,32 @@ test "a title can't add a line or control the terminal" {
   })
 }
 
+test "nor can any other field of a sale" {
+  scene(() => {
+    sly = "x\n2026-01-31\u{1b}[2J"
+    one = Sale { ..sale(5, 1), house: sly, auction: sly, lot: sly, currency: sly }
+    page = FakeResponse { body: json.encode(Page { sales: [one], next: none }) }
+    add_archive("north", [], replies: [(0, page)])
+    run = search("")
+    expect days(run.stdout) == [5] and not run.stdout.contains("\u{1b}")
+  })
+}
+
+test "nor can the lines about retries and unfinished archives" {
+  scene(() => {
+    address = peer_address("north")
+    set_peer("north", :status(503))
+    name = "a\nb\u{1b}[2J\u{9b}\u{202e}"
+    run = run_command("vase --attempts 2 -a '{name}={address}'")
+    shown = "a\u{fffd}b\u{fffd}[2J\u{fffd}\u{fffd}"
+    expect run.stderr.lines() == [
+      "Retrying {shown} in 500ms: responded with status 503",
+      "Unfinished: {shown}: responded with status 503, after 2 attempts",
+      "Found 0 of 10 comparables. The list may be missing sales.",
+    ]
+  })
+}
+
 test "a wrong command line is refused" {
   scene(() => {
     run = run_command(
@@ -221,6 +247,7 @@ test "a wrong command line is refused" {
         "vase -a a=http://a.example --attempts 0",
         "vase -a http://a.example",
         "vase -a =http://a.example",
+        "vase -a ' =http://a.example'",
         "vase -a a=ftp://a.example",
         "vase -a a=http://a.example -a a=http://b.example",
       )

@@ -22,6 +22,11 @@ pub fn sales_table(found: Collection, archives: [Archive]) -> Text {
 
 // A line for each archive that was left unfinished, and then one that sums up.
 pub fn summary(found: Collection, archives: [Archive]) -> Text {
+  // Each archive that might have had something better gets a line, and no other does.
+  claim every position in 0..found.search.remainders.size {
+    (unfinished_line(position: position) called) == found.search.could_improve(position)
+  }
+
   unfinished = found.search.unfinished()
   var lines = unfinished.map(position => unfinished_line(found, archives[position], position))
 
@@ -41,6 +46,8 @@ pub fn summary(found: Collection, archives: [Archive]) -> Text {
 }
 
 fn unfinished_line(found: Collection, archive: Archive, position: Int) -> Text {
+  claim every byte in result.bytes { byte >= ' ' and byte != 127 }
+
   reason = match found.endings[position] {
     :gave_up(why) => why
     :canceled => "interrupted"
