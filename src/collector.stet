@@ -36,6 +36,8 @@ pub fn collect(archives: [Archive], job: Job) -> Collection {
     wanted == job.wanted and archive_count == archives.size
   }
 
+  claim last Search.snapshot returned found and identical(result.search, found)
+
   with Findings = Search.new(job.wanted, archives.size) {
     endings = tasks.map_index(archives.size, position => {
       read_while_needed(archives[position], position, job)

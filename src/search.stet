@@ -1,7 +1,7 @@
 // What's been learned from the archives so far, and which of them are still worth asking.
 import time
 import ./sales { Sale }
-import ./shortlist { Count, Listing, Rank, Shortlist }
+import ./shortlist { Count, Listing, Rank, Shortlist, is_one_lot }
 
 // What's known of the sales that an archive hasn't sent yet.
 pub type Remainder =
@@ -10,6 +10,9 @@ pub type Remainder =
   | nothing
 
 pub fn Remainder.may_hold(self, date: time.Date) -> Bool {
+  // An archive goes newest first, so only a later date than its last is out of the question.
+  claim result == (self is :any_date or (self is :on_or_before(latest) and not date > latest))
+
   match self {
     :any_date => true
     :on_or_before(latest) => date <= latest
@@ -17,12 +20,20 @@ pub fn Remainder.may_hold(self, date: time.Date) -> Bool {
   }
 }
 
-// `remainders` has an item for each archive, in the order of the command line.
-pub type Search { pub readonly shortlist: Shortlist, pub readonly remainders: List<Remainder> }
+// `remainders` has an item for each archive, in the order of the command line. `taken` is every
+// sale of every page that's been taken in.
+pub type Search {
+  pub readonly shortlist: Shortlist,
+  pub readonly remainders: List<Remainder>,
+  taken: ProofOnly<List<Listing>> = proof_only([]),
+}
+  claim every kept in @shortlist.listings { @taken.has(kept) }
+  claim every listing in @taken { @shortlist.accounts_for(listing) }
+  claim every listing in @taken { @misses_nothing(listing.sale, listing.archive) }
 
 pub fn Search.new(wanted: Count, archive_count: Size) -> Search {
   claim result.shortlist.wanted == wanted and result.shortlist.listings.is_empty()
-  claim result.remainders.size == archive_count
+  claim result.remainders.size == archive_count and result.taken.is_empty()
   claim every remainder in result.remainders { remainder is :any_date }
 
   Search { shortlist: Shortlist.new(wanted), remainders: List.filled(archive_count, :any_date) }
@@ -84,6 +95,8 @@ pub fn Search.add_page(edit self, archive: Size, sales: [Sale], is_last: Bool) -
       (old @remainders)[archive]
     },
   )
+  claim @taken
+    == if result { old @taken + sales.map(sale => Listing { sale, archive }) } else { old @taken }
   claim @shortlist.wanted == old @shortlist.wanted
   claim if not result { @shortlist.listings == old @shortlist.listings }
 
@@ -111,6 +124,7 @@ pub fn Search.add_page(edit self, archive: Size, sales: [Sale], is_last: Bool) -
   }
 
   for sale in sales { @shortlist.offer(Listing { sale, archive }) }
+  @taken = proof_only(@taken + sales.map(sale => Listing { sale, archive }))
 
   if is_last {
     @remainders[archive] = :nothing
@@ -121,12 +135,32 @@ pub fn Search.add_page(edit self, archive: Size, sales: [Sale], is_last: Bool) -
   true
 }
 
-pub fn Search.snapshot(self) -> Search { self }
+pub fn Search.snapshot(self) -> Search {
+  claim identical(result, self)
+
+  self
+}
+
+// Whether the appraiser has lost nothing by this sale of this archive: it's listed, from that
+// archive or an earlier one, or the list is full of sales that come before it or tie with it.
+spec fn Search.misses_nothing(self, sale: Sale, archive: Int) -> Bool {
+  (any kept in @shortlist.listings { is_one_lot(kept.sale, sale) and kept.archive <= archive })
+    or (@shortlist.listings.size == @shortlist.wanted and every kept in @shortlist.listings {
+      kept.sale.date > sale.date or (kept.sale.date == sale.date and kept.archive <= archive)
+    })
+}
 
 // The archives that might still have a better sale. One that failed isn't among them if the others
 // have since filled the list with sales that it couldn't pass.
 pub fn Search.unfinished(self) -> List<Int> {
   claim every archive in 0..@remainders.size { result.has(archive) == @could_improve(archive) }
+
+  // A sale that hasn't been sent can only be missed if its archive is named here.
+  claim every archive in 0..@remainders.size, unsent: Sale {
+    if @remainders[archive].may_hold(unsent.date) {
+      result.has(archive) or @misses_nothing(unsent, archive)
+    }
+  }
 
   var archives = List<Int>()
   for archive in 0..@remainders.size {

@@ -28,6 +28,20 @@ pub type Shortlist { pub readonly wanted: Count, pub readonly listings: List<Lis
   claim every i in 0..@listings.size, j in 0..i {
     not @listings[i].sale.is_same_sale(@listings[j].sale)
   }
+  // Ties and duplicates as README.md gives them, whatever `beats` and `is_same_sale` say.
+  claim every i in 0..@listings.size, j in 0..i {
+    if @listings[i].sale.date == @listings[j].sale.date {
+      @listings[j].archive <= @listings[i].archive
+    }
+  }
+  claim every i in 0..@listings.size, j in 0..i {
+    not is_one_lot(@listings[i].sale, @listings[j].sale)
+  }
+
+// What README.md calls a duplicate. This is kept apart from `Sale.is_same_sale`, which it checks.
+pub spec fn is_one_lot(a: Sale, b: Sale) -> Bool {
+  a.date == b.date and a.house == b.house and a.auction == b.auction and a.lot == b.lot
+}
 
 pub fn Shortlist.new(wanted: Count) -> Shortlist {
   claim result.wanted == wanted and result.listings.is_empty()
