@@ -276,6 +276,19 @@ test "a delay is honored while the others carry on" {
   })
 }
 
+test "however many archives are waiting, the next one isn't held up" {
+  scene(() => {
+    for number in 0..40 {
+      add_archive("busy{number}", [1], replies: [(0, busy_for(120))])
+    }
+
+    add_archive("free", [9, 8, 7])
+    start = Clock.now()
+    expect search("").exit_code == 0
+    expect asked_at("free")[1] - start < 2s and Clock.now() - start < 123s
+  })
+}
+
 test "a delay that's given as a date lasts until then, even if the reply has no Date" {
   scene(() => {
     until = Moment.from_seconds(Clock.now().seconds() + 600)
@@ -340,6 +353,14 @@ test "each page gets its own attempts" {
   })
 }
 
+test "a reply may take 10 s by default" {
+  scene(() => {
+    add_archive("late", [9], replies: [(0, FakeResponse { delay_ms: 60_000 })])
+    expect search("").exit_code == 0
+    expect 10s < asked_at("late")[1] - asked_at("late")[0] < 11s
+  })
+}
+
 test "an archive that never works doesn't keep the command running" {
   scene(() => {
     add_archive("dead", [9])
@@ -356,7 +377,9 @@ test "an archive that can't improve the list isn't waited for" {
   scene(() => {
     holdup = each(busy_for(3600), FakeResponse { delay_ms: 9000 })
     add_archive("old", [3, 2, 1], replies: [(1, holdup)])
-    add_archive("new", [9, 8, 7], delay_ms: 1000)
+
+    // The page that rules it out may be the last, or not.
+    add_archive("new", [9, 8, 7, 6, 5].first_items(each(3, 5)), delay_ms: 1000)
     start = Clock.now()
     run = search("-n 3")
     expect Clock.now() - start < 3s
@@ -441,6 +464,39 @@ test "the list is the same however the pages are cut, and whichever archives are
     run = search("-n {wanted}")
     expect run.exit_code == 0
     expect printed(run.stdout) == newest_of_all(stocks, wanted).map(as_printed)
+  })
+}
+
+test "whenever it's interrupted, it prints what it had, and names each archive that has better" (
+  a: [(Day, Lot)],
+  b: [(Day, Lot)],
+  c: [(Day, Lot)],
+) {
+  scene(() => {
+    // Each reply takes a whole number of seconds, and the interrupt comes between two of those.
+    stocks = [stock(a), stock(b), stock(c)]
+    seconds = Sim.below(6)
+    var sent = List<List<Sale>>()
+    for position, sales in stocks {
+      seconds_per_page = 1 + Sim.below(3)
+      Peers.by_name["a{position}"] = FakeArchive { sales, delay_ms: 1000 * seconds_per_page }
+      sent.push(sales.first_items(page_size * (seconds / seconds_per_page)))
+    }
+
+    wanted = 1 + Sim.below(8)
+    process = start_command(arguments("-n {wanted}"))
+    wait(1s * seconds + 500ms)
+    was_running = process.exit_code() is none
+    if was_running { process.signal(:int) }
+    expect process.wait_for_exit(1s) == if was_running { 130 } else { 0 }
+
+    shown = printed(process.stdout())
+    expect shown == newest_of_all(sent, wanted).map(as_printed)
+    expect process.stderr().contains("Unfinished") == was_running
+    for listing in newest_of_all(stocks, wanted) {
+      expect shown.has(as_printed(listing))
+        or process.stderr().contains("Unfinished: a{listing.archive}")
+    }
   })
 }
 
