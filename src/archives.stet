@@ -79,6 +79,15 @@ spec fn keeps_delay(reply: Reply, outcome: web.SendResult, now: Moment) -> Bool 
 fn read_reply(outcome: web.SendResult) -> Reply {
   claim last Clock.now returned now and keeps_delay(result, outcome, now)
 
+  // A page is passed on just as it was decoded, and only from a whole reply that says 200.
+  claim if result is :page(page) {
+    outcome is :response(response)
+      and response.status == 200
+      and not response.truncated
+      and last json.decode<Page> returned decoded
+      and decoded == page
+  }
+
   now = Clock.now()
   match outcome {
     :response(response) => if response.status == 200 {

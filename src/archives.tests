@@ -83,7 +83,8 @@ test "only some failures may pass" {
   expect reply_to(web.reply(each(408, 425, 429, 500, 503, 599))) is :passing(_, 0s)
   expect reply_to(each(:timed_out, :lost(:no_response))) is :passing(_, 0s)
   expect reply_to(web.reply(each(204, 301, 400, 403, 404))) is :lasting(_)
-  expect reply_to(:not_sent(:tls_mismatch)) is :lasting(_)
+  expect reply_to(each(:not_sent(:tls_mismatch), :invalid("bad"), :too_large(200, :headers)))
+    is :lasting(_)
 }
 
 test "a delay is taken in full, with any refusal" {

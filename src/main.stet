@@ -40,6 +40,8 @@ claim never uses collector.Findings.add_page except [collector.read_archive]
 fn bad_archive(reason: LogLine) -> cli.Error { cli.invalid("comparables", "--archive {reason}") }
 
 fn named_archives(options: Options) -> List<Archive> {
+  claim if succeeds { result.size == options.archives.size }
+
   var archives = List<Archive>()
   for (name, address) in options.archives {
     if name.is_blank() { fail bad_archive("needs a name before the =") }
@@ -77,6 +79,15 @@ fn print_results(found: collector.Collection, archives: [Archive]) -> u8 {
 
 fn main() -> u8 {
   claim collector.collect.calls.size <= 1
+
+  // The search is the one that was asked for.
+  claim before collector.collect(archives, job) {
+    last cli.read<Options> returned options
+      and job.query == options.query
+      and job.wanted == options.count
+      and job.max_attempts == options.attempts
+      and archives.size == options.archives.size
+  }
 
   options = cli.read<Options>("comparables") catch e { return cli.report(e) }
   archives = named_archives(options) catch e { return cli.report(e) }

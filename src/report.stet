@@ -5,6 +5,9 @@ import ./archives { Archive }
 import ./collector { Collection }
 
 pub fn sales_table(found: Collection, archives: [Archive]) -> Text {
+  // Each sale on the list gets a row.
+  claim before unicode.format_table(rows, _) { rows.size == found.search.shortlist.listings.size }
+
   var rows: List<List<Text>> = []
   for listing in found.search.shortlist.listings {
     sale = listing.sale

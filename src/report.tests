@@ -1,5 +1,12 @@
 import ./search { Search }
 
+test "every unfinished archive is named, however many there are" {
+  archives = List.filled_by(200, at => Archive.new("a{at}", "https://a.example", 5s))
+  found = Collection { search: Search.new(1, 200), endings: List.filled(200, :canceled) }
+  lines = summary(found, archives).lines()
+  for at in 0..200 { expect lines[at] == "Unfinished: a{at}: interrupted" }
+}
+
 test "a reason that quotes an archive can't add a line or control the terminal" {
   found = Collection {
     search: Search.new(1, 1),
