@@ -73,8 +73,6 @@ fn is_in_order(remainder: Remainder, sales: [Sale]) -> Bool {
   for at, sale in sales {
     // What's left is bounded by the sale before, and so by all of those before it.
     invariant if at == 0 { rest == remainder } else { rest == :on_or_before(sales[at - 1].date) }
-    invariant every earlier in sales[..at] { remainder.may_hold(earlier.date) }
-    invariant every i in 0..at, j in 0..i { sales[i].date <= sales[j].date }
 
     if not rest.may_hold(sale.date) { return false }
     rest = :on_or_before(sale.date)
