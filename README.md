@@ -47,21 +47,58 @@ required, and a price has at most two decimal places. To ask for a delay, an arc
 `Retry-After` header, in seconds or as a date.
 
 ## What's proved, and what's tested
-Proved, for any pages in any order:
-- The list is newest first, is no longer than was asked for, and has no sale twice.
+### Proved
+**The list,** for any pages in any order:
+- It's newest first, with ties in the order of the archives. It's no longer than was asked for, and
+  has no sale twice.
 - It holds only sales from the pages that were taken in. One of those is only left out if the list
-  has a copy of it, or is full of sales that rank at least as high.
+  has a copy of it, or is full of sales that rank at least as high. That a tie within one archive
+  keeps that archive's order is only tested.
+
+**Dropping an archive:**
 - An archive is only ruled out once it has sent its last page, or the list is full and no sale on
   or before its last date could pass any on it. Once it has shown a date, it's only kept while
   another sale on that date would get a place, or if it has broken the order.
-- The archives that count as unfinished are exactly those that aren't ruled out.
+- The archives that count as unfinished are exactly those that aren't ruled out. So no other can
+  have a better sale that it hasn't sent, if it keeps to the order.
+
+**Paging:**
+- Each archive is read once, from its first page, and each later page is asked for by the cursor of
+  the one before. Each page that's decoded is taken in whole, unless it's out of order. Building the
+  URL and decoding the reply are only tested.
+- However many pages there are, and whatever they hold, reading only stops when the archive is ruled
+  out, sends its last page, fails for good, uses up a page's attempts, breaks the order or repeats a
+  cursor, or when its task is canceled. Which failures are for good is only tested. So is that only
+  an interrupt, or being ruled out, cancels a task.
+
+**Retries:**
 - Each attempt at a page follows a check that its archive isn't ruled out, and there are no more
-  attempts than the limit. Each retry follows a wait for at least the delay that was read from the
-  reply. Reading that delay, and that the wait really takes so long, are only tested.
+  attempts than the limit. The HTTP client never retries, and nothing else uses the network.
+- A refusal's Retry-After is taken in full. A date in it is measured from the reply's Date, or else
+  from when the reply is read. Parsing those headers is only tested, and so is that the client hands
+  them over when the body is broken.
+- Each retry follows a wait for at least that delay, and for no more than 8 s unless the delay is
+  longer. That the pause doubles, and that a wait really takes so long, are only tested.
 
-Only tested: reading pages and following cursors, that paging goes on until an archive is ruled out,
-asking the archives at once, cutting short a wait that no longer matters, interrupts, and what's
-printed. The tests run the whole command against fake archives that are slow, busy or broken, and
-compare it with a model that reads everything. test/run.py runs the built program on real sockets.
+**What's printed:**
+- A row is made for each sale on the list, and a line for each unfinished archive. What they say,
+  and that they reach the output, are only tested.
+- A `Retrying` or `Unfinished:` line has no line break or other ASCII control character. Other
+  controls, and those in the table, are only tested.
+- Once the results are printed, the exit code that's chosen is 0 only if no archive is unfinished
+  and no write failed. That the program exits with it is only tested.
 
-Checked at run time: that each archive's sales really are newest first, as far as they're read.
+A proof about what a call returns doesn't say that it does return, or that it can't panic.
+
+### Only tested
+Besides what's named above: asking the archives at once, so that one's delay doesn't hold up the
+others, cutting short a wait that no longer matters, interrupts, and reading the command line.
+
+The tests run the whole command against fake archives that are slow, busy or broken and that cut
+their pages anywhere. They interrupt it and make its calls fail, and compare it with a model that
+reads everything. test/run.py runs the built program on real sockets, with refusals whose bodies are
+broken, a page that's too large, a real Ctrl-C and a search for 10,000 sales.
+
+### Checked at run time
+That each archive's sales really are newest first, as far as they're read, that each page keeps to
+the interface, and that no cursor is repeated.
