@@ -276,6 +276,16 @@ test "a delay is honored while the others carry on" {
   })
 }
 
+test "a delay is honored even if a proxy adds one of its own" {
+  scene(() => {
+    values: List<Text> = each(["1", "120"], ["soon", "120"], ["120, 120"])
+    busy = FakeResponse { status: 429, headers: values.map(value => ("retry-after", value)) }
+    add_archive("busy", [9], replies: [(0, busy)])
+    expect search("").exit_code == 0
+    expect pauses("busy") == [120s]
+  })
+}
+
 test "however many archives are waiting, the next one isn't held up" {
   scene(() => {
     for number in 0..40 {
