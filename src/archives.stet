@@ -65,8 +65,12 @@ spec fn keeps_delay(reply: Reply, outcome: web.SendResult, now: Moment) -> Bool 
         now
       }
 
-      if response.retry_after(sent_at, limit: forever) is some(asked) {
-        reply is :passing(_, delay) and delay == asked
+      // None is cut short, and one that stands alone isn't stretched either.
+      values = response.headers.all("retry-after")
+      every value in values {
+        if time.parse_retry_after(value, sent_at, limit: forever) is some(asked) {
+          reply is :passing(_, delay) and delay >= asked and (values.size > 1 or delay == asked)
+        }
       }
     }
 

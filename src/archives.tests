@@ -112,3 +112,34 @@ test "a delay that's over, or can't be read, adds nothing to the usual pause" {
   retry_after = each("0", "Sun, 06 Nov 1994 08:49:30 GMT", "soon", "-5", "")
   expect reply_to(web.reply(429, headers: [("retry-after", retry_after)])) is :passing(_, 0s)
 }
+
+// One Retry-After value, and whether it's joined to the one before by a comma.
+data Asked { seconds: Seconds, form: Form, is_joined: Bool }
+type Seconds = Int where 0 <= it <= 59
+type Form = number | date | rfc850_date | asctime_date | nonsense
+
+test "the longest delay counts, however many there are and however they're written" (
+  delays: [Asked],
+) {
+  var headers: List<(Text, Text)> = [("date", "Sun, 06 Nov 1994 08:49:00 GMT")], longest = 0
+  for at, Asked { seconds, form, is_joined } in delays {
+    clock = "08:49:{seconds.zero_pad(2)}"
+    value = match form {
+      :number => "{seconds}"
+      :date => "Sun, 06 Nov 1994 {clock} GMT"
+      :rfc850_date => "Sunday, 06-Nov-94 {clock} GMT"
+      :asctime_date => "Sun Nov  6 {clock} 1994"
+      :nonsense => "soon"
+    }
+
+    if form is not :nonsense { longest = max(longest, seconds) }
+    if is_joined and at > 0 {
+      headers[headers.size - 1].1.add(", {value}")
+    } else {
+      headers.push(("retry-after", value))
+    }
+  }
+
+  refused = web.reply(429, headers: headers.map(((name, value)) => (name[..], value[..])))
+  expect reply_to(refused) == :passing("responded with status 429", 1s * longest)
+}
