@@ -26,7 +26,7 @@
   Retry-After.
 - A reply that asks for a delay uses up an attempt, like any other failure.
 - A Retry-After date is measured from the reply's Date header, or by our own clock if it has none
-  that can be read. A Retry-After that can't be read counts as none. Of several, the first counts.
+  that can be read. A Retry-After that can't be read counts as none. Of several, the longest counts.
 - A page is used whole or not at all. An archive's earlier pages are kept when it fails.
 - An archive that failed isn't reported as unfinished if its dates show that it couldn't have
   improved the final list. One whose sales were out of order always is.

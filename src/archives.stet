@@ -151,13 +151,31 @@ fn refusal(response: web.Response, now: Moment) -> Reply {
   }
 }
 
-// A date in Retry-After is by the archive's clock, which ours may be ahead of.
+// The longest of the delays that a refusal asks for. A proxy may have added to the archive's own.
 fn requested_delay(response: web.Response, now: Moment) -> Duration? {
+  // A date in Retry-After is by the archive's clock, which ours may be ahead of.
   archive_now = if response.header("date") is some(date) {
     time.parse_http(date, now)
   } else {
     none
   }
 
-  response.retry_after(archive_now else now, limit: forever)
+  response.headers.all("retry-after")
+    .filter_map(value => delay_in(value, archive_now else now))
+    .max()
+}
+
+// Reads one Retry-After line, which may be several that were joined by commas.
+fn delay_in(value: Str, sent_at: Moment) -> Duration? {
+  if time.parse_retry_after(value, sent_at, limit: forever) is some(delay) { return delay }
+
+  // A date may have a comma of its own, so each part is also tried with the one before it.
+  parts = value.split(',').list()
+  var pieces = List<Text>()
+  for at, part in parts {
+    pieces.push(part)
+    if at > 0 { pieces.push("{parts[at - 1]},{part}") }
+  }
+
+  pieces.filter_map(piece => time.parse_retry_after(piece.trim(), sent_at, limit: forever)).max()
 }
