@@ -49,6 +49,12 @@ class Archives(http.server.BaseHTTPRequestHandler):
         elif name in BROKEN_REFUSALS and len(asked_at[name]) == 1:
             status, headers, body = BROKEN_REFUSALS[name]
             self.reply(status, body, {"Retry-After": "2", **headers})
+        elif name == "ailing" and start > 0:
+            # It hangs up on every other request, after a reply that left the connection open.
+            if len(asked_at[name]) % 2 == 0:
+                self.close_connection = True
+            else:
+                self.reply(500, b"", {})
         elif name == "huge":
             self.reply(200, b'{"sales":[]}'.ljust(MAX_PAGE_BYTES + 1), {})
         elif name.startswith("stuck") and start > 0:
@@ -112,6 +118,14 @@ def test_delay_with_broken_body():
     assert process.returncode == 1, messages
 
 
+def test_attempts_with_hang_ups():
+    process = start(["ailing"], "-n", "150", "--attempts", "3")
+    _, messages = finish(process)
+    _, *attempts = asked_at["ailing"]
+    assert process.returncode == 1 and len(attempts) == 3, (len(attempts), messages)
+    assert attempts[1] - attempts[0] >= 0.5 and attempts[2] - attempts[1] >= 1
+
+
 def test_interrupt():
     process = start(["stuck"], "-n", "150", "--timeout", "60s")
     deadline = time.monotonic() + 30
@@ -144,6 +158,7 @@ server = Server(("127.0.0.1", int(os.environ["PORT"])), Archives)
 threading.Thread(target=server.serve_forever, daemon=True).start()
 test_delay()
 test_delay_with_broken_body()
+test_attempts_with_hang_ups()
 test_interrupt()
 test_page_too_large()
 test_large_search()
