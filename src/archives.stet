@@ -10,6 +10,8 @@ const max_page_bytes = 16 << 20
 pub type Archive { pub readonly name: Text, api: web.Client }
   // The client doesn't retry, since each new attempt has to be checked against the dates seen.
   claim @api.retry is none
+  // Nor does it keep connections, since it would send a request again if one of those were closed.
+  claim @api.network is some(network) and network.reuse is some(:never)
 
 pub type Cursor = Text where not it.is_empty(), "can't be empty"
 
