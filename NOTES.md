@@ -24,6 +24,7 @@
 - A 4xx or 5xx is judged by its status and headers, even if its body is broken. Any other refusal
   whose body broke off ends that archive, since the HTTP client then can't say if it had a
   Retry-After.
+- Each attempt is one request, on a connection of its own.
 - A reply that asks for a delay uses up an attempt, like any other failure.
 - A Retry-After date is measured from the reply's Date header, or by our own clock if it has none
   that can be read. A Retry-After that can't be read counts as none. Of several, the longest counts.

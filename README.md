@@ -73,7 +73,8 @@ required, and a price has at most two decimal places. To ask for a delay, an arc
 
 **Retries:**
 - Each attempt at a page follows a check that its archive isn't ruled out, and there are no more
-  attempts than the limit. The HTTP client never retries, and nothing else uses the network.
+  attempts than the limit. The HTTP client is set not to retry or to reuse a connection, and nothing
+  else uses the network. That an attempt is then just one request is only tested.
 - A refusal's Retry-After is taken in full. A date in it is measured from the reply's Date, or else
   from when the reply is read. Parsing those headers is only tested, and so is that the client hands
   them over when the body is broken.

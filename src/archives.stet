@@ -26,7 +26,8 @@ pub type Reply =
   | canceled
 
 pub fn Archive.new(name: Str, url: Url, timeout: Duration) -> Archive {
-  Archive { name, api: web.Client { site: web.site(url), timeout } }
+  network = web.Network { reuse: :never }
+  Archive { name, api: web.Client { site: web.site(url), timeout, network } }
 }
 
 // Makes one attempt to get a page. With no cursor, it's the first page.
