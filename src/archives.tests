@@ -45,6 +45,15 @@ test "a page that may have been cut off is worth asking for again" {
   expect reply_to(:response(response)) is :passing(_, _)
 }
 
+// A reply that has no length, so only the connection closing marks its end.
+fn unmarked_reply(body: [u8]) -> web.SendResult {
+  :response(web.Response { status: 200, body, maybe_truncated: true })
+}
+
+test "a whole page that breaks the interface isn't taken for one that was cut off" {
+  expect reply_to(unmarked_reply(one_sale.replace("1200", "-1"))) is :lasting(_)
+}
+
 test "a page may fill 16 MiB, and one that's larger isn't worth asking for again" {
   largest = `{"sales":[]}`.pad_end(16 << 20)
   expect reply_to(web.reply(200, largest)) is :page(_)
