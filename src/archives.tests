@@ -54,6 +54,23 @@ test "a whole page that breaks the interface isn't taken for one that was cut of
   expect reply_to(unmarked_reply(one_sale.replace("1200", "-1"))) is :lasting(_)
 }
 
+test "whole JSON is judged the same, whether or not the reply gives its length" {
+  field = each(`"2026-01-05"`, `"Harlow"`, `"7"`, `"Vase"`, "1200", `"price"`, `"sales"`, `"p2"`)
+  value = each(`""`, `"lot"`, `"2026-02-30"`)
+  body = one_sale.replace(field, value)
+  expect reply_to(unmarked_reply(body)) == reply_to(web.reply(200, body))
+}
+
+test "a page with no length is asked for again, wherever it's cut off" {
+  // Some of these values would break the interface if they ended at the cut.
+  body =
+    one_sale.replace("1200", "1.2005e3").replace("Vase", `Gallé \u00e9`).replace("true", "null")
+  expect reply_to(unmarked_reply(body)) is :page(_)
+  for cut in 0..body.size {
+    expect reply_to(unmarked_reply(body.bytes[..cut])) is :passing(_, 0s)
+  }
+}
+
 test "a page may fill 16 MiB, and one that's larger isn't worth asking for again" {
   largest = `{"sales":[]}`.pad_end(16 << 20)
   expect reply_to(web.reply(200, largest)) is :page(_)
