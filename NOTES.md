@@ -21,6 +21,7 @@
 - A timeout, a failed connection, a page that broke off, a 408, 425, 429 or 5xx, and any refusal
   with a Retry-After are retried. Any other status, including a redirect, ends that archive at once,
   and so does a certificate that isn't trusted or a page that breaks the interface.
+- A page that has no length and isn't whole JSON counts as one that broke off.
 - A 4xx or 5xx is judged by its status and headers, even if its body is broken. Any other refusal
   whose body broke off ends that archive, since the HTTP client then can't say if it had a
   Retry-After.

@@ -122,7 +122,10 @@ fn read_page(response: web.Response) -> Reply {
 
   page = json.decode<Page>(body) catch e {
     reason = "sent a page that can't be read: {e}"
-    return if response.maybe_truncated { :passing(reason, 0s) } else { :lasting(reason) }
+
+    // A reply with no length may have been cut off, unless its JSON is whole.
+    may_be_cut_off = response.maybe_truncated and e.cause is :not_json
+    return if may_be_cut_off { :passing(reason, 0s) } else { :lasting(reason) }
   }
 
   :page(page)
