@@ -7,7 +7,9 @@ import http.server
 import json
 import os
 import signal
+import ssl
 import subprocess
+import tempfile
 import threading
 import time
 import urllib.parse
@@ -55,6 +57,12 @@ class Archives(http.server.BaseHTTPRequestHandler):
                 self.close_connection = True
             else:
                 self.reply(500, b"", {})
+        elif name == "unmarked":
+            # There's no length, and Python hangs up without TLS's close_notify.
+            self.send_response(200)
+            self.send_header("Connection", "close")
+            self.end_headers()
+            self.wfile.write(json.dumps({"sales": [sale(name, 0)]}).encode())
         elif name == "huge":
             self.reply(200, b'{"sales":[]}'.ljust(MAX_PAGE_BYTES + 1), {})
         elif name.startswith("stuck") and start > 0:
@@ -87,8 +95,24 @@ class Server(http.server.ThreadingHTTPServer):
         pass
 
 
-def start(names, *options):
-    archives = [f"--archive={name}=http://127.0.0.1:{server.server_port}/{name}" for name in names]
+# Serves the same archives over https, with a new certificate that the program is told to trust.
+def serve_https(folder):
+    key, certificate = f"{folder}/key.pem", f"{folder}/certificate.pem"
+    subprocess.run(["openssl", "req", "-x509", "-newkey", "rsa:2048", "-nodes", "-subj", "/CN=test",
+                    "-addext", "subjectAltName=IP:127.0.0.1", "-addext", "basicConstraints=CA:FALSE",
+                    "-keyout", key, "-out", certificate], check=True, capture_output=True)
+    os.environ["SSL_CERT_FILE"] = certificate
+    context = ssl.SSLContext(ssl.PROTOCOL_TLS_SERVER)
+    context.load_cert_chain(certificate, key)
+    secure = Server(("127.0.0.1", 0), Archives)
+    secure.socket = context.wrap_socket(secure.socket, server_side=True)
+    threading.Thread(target=secure.serve_forever, daemon=True).start()
+    return f"https://127.0.0.1:{secure.server_port}"
+
+
+def start(names, *options, site=None):
+    site = site or f"http://127.0.0.1:{server.server_port}"
+    archives = [f"--archive={name}={site}/{name}" for name in names]
     return subprocess.Popen([os.environ["PROGRAM"], "vase", *archives, *options],
                             stdout=subprocess.PIPE, stderr=subprocess.PIPE, text=True)
 
@@ -137,6 +161,13 @@ def test_interrupt():
     assert messages.startswith("Unfinished: stuck (read back to 2026-12-22): interrupted\n")
 
 
+def test_https_page_with_no_length():
+    with tempfile.TemporaryDirectory() as folder:
+        process = start(["unmarked"], "--attempts", "1", site=serve_https(folder))
+        table, messages = finish(process)
+    assert process.returncode == 0 and len(table.splitlines()) == 1, messages
+
+
 def test_page_too_large():
     process = start(["huge"], "--timeout", "60s")
     _, messages = finish(process)
@@ -160,6 +191,7 @@ test_delay()
 test_delay_with_broken_body()
 test_attempts_with_hang_ups()
 test_interrupt()
+test_https_page_with_no_length()
 test_page_too_large()
 test_large_search()
 finished.set()
