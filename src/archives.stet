@@ -53,6 +53,7 @@ pub fn Archive.request_page(self, query: Str, cursor: Cursor?) -> Reply {
     headers: [("accept-encoding", "gzip")],
     max_body: max_page_bytes,
     truncate_body: true,
+    allow_close_delimited: true,  // A page's JSON shows whether it's whole.
   }
 
   read_reply(@api.send(path, request))
