@@ -18,6 +18,7 @@ PAGE_SIZE = 100
 MAX_PAGE_BYTES = 16 << 20
 NEWEST = datetime.date(2026, 12, 31)
 asked_at = {}
+prepared = {}  # The bodies of the pages of any archive whose sales a test chooses.
 finished = threading.Event()
 
 # Refusals that ask for a delay and have a broken body: the status, other headers and body of each.
@@ -30,13 +31,21 @@ BROKEN_REFUSALS = {
 }
 
 
-def sale(house, number):
-    date = NEWEST - datetime.timedelta(days=number // 10)
+def sale(house, number, per_day=10):
+    date = NEWEST - datetime.timedelta(days=number // per_day)
     return {"date": str(date), "house": house, "auction": "A1", "lot": str(number),
             "title": "Vase", "price": 1250.5, "currency": "GBP"}
 
 
-# Every archive has endless sales, ten to a day. Its name says how it misbehaves.
+def prepare(name, sales, page_size, has_end=True):
+    pages = [{"sales": sales[at:at + page_size], "next": str(at // page_size + 1)}
+             for at in range(0, len(sales), page_size)]
+    if has_end:
+        del pages[-1]["next"]
+    prepared[name] = [json.dumps(page).encode() for page in pages]
+
+
+# Unless it's prepared, an archive has endless sales, ten to a day. Its name says how it misbehaves.
 class Archives(http.server.BaseHTTPRequestHandler):
     protocol_version = "HTTP/1.1"
     disable_nagle_algorithm = True
@@ -46,7 +55,9 @@ class Archives(http.server.BaseHTTPRequestHandler):
         name = url.path.split("/")[1]
         start = int(urllib.parse.parse_qs(url.query).get("cursor", ["0"])[0])
         asked_at.setdefault(name, []).append(time.monotonic())
-        if name == "busy" and len(asked_at[name]) == 2:
+        if start < len(prepared.get(name, [])):
+            self.reply(200, prepared[name][start], {})
+        elif name == "busy" and len(asked_at[name]) == 2:
             self.reply(429, b"", {"Retry-After": "2"})
         elif name in BROKEN_REFUSALS and len(asked_at[name]) == 1:
             status, headers, body = BROKEN_REFUSALS[name]
@@ -124,6 +135,12 @@ def finish(process):
         process.kill()
 
 
+def wait_for(is_ready):
+    deadline = time.monotonic() + 30
+    while not is_ready() and time.monotonic() < deadline:
+        time.sleep(0.01)
+
+
 def test_delay():
     process = start(["busy", "free"], "-n", "300")
     table, messages = finish(process)
@@ -152,13 +169,26 @@ def test_attempts_with_hang_ups():
 
 def test_interrupt():
     process = start(["stuck"], "-n", "150", "--timeout", "60s")
-    deadline = time.monotonic() + 30
-    while len(asked_at.get("stuck", [])) < 2 and time.monotonic() < deadline:
-        time.sleep(0.01)
+    wait_for(lambda: len(asked_at.get("stuck", [])) == 2)
     process.send_signal(signal.SIGINT)
     table, messages = finish(process)
     assert process.returncode == -signal.SIGINT and len(table.splitlines()) == 100, messages
     assert messages.startswith("Unfinished: stuck (read back to 2026-12-22): interrupted\n")
+
+
+def test_interrupt_after_large_pages():
+    names = [f"stuck{number}" for number in range(3)]
+    for name in names:
+        prepare(name, [sale(name, number) for number in range(100_000)], 100_000, has_end=False)
+    process = start(names, "-n", "1000000", "--timeout", "60s")
+
+    # Once one archive's page is in, the others are on their way.
+    wait_for(lambda: any(len(asked_at.get(name, [])) == 2 for name in names))
+    time.sleep(1)
+    process.send_signal(signal.SIGINT)
+    table, messages = finish(process)
+    assert process.returncode == -signal.SIGINT and messages.count("Unfinished: ") == 3, messages
+    assert len(table.splitlines()) == 100_000 * messages.count("read back to") > 0, messages
 
 
 def test_https_page_with_no_length():
@@ -191,6 +221,7 @@ test_delay()
 test_delay_with_broken_body()
 test_attempts_with_hang_ups()
 test_interrupt()
+test_interrupt_after_large_pages()
 test_https_page_with_no_length()
 test_page_too_large()
 test_large_search()
