@@ -4,8 +4,10 @@
 import datetime
 import gzip
 import http.server
+import itertools
 import json
 import os
+import resource
 import signal
 import ssl
 import subprocess
@@ -55,6 +57,9 @@ class Archives(http.server.BaseHTTPRequestHandler):
         name = url.path.split("/")[1]
         start = int(urllib.parse.parse_qs(url.query).get("cursor", ["0"])[0])
         asked_at.setdefault(name, []).append(time.monotonic())
+        if name == "late" and start == 0:
+            wait_for(lambda: len(asked_at.get("early", [])) == len(prepared["early"]))
+
         if start < len(prepared.get(name, [])):
             self.reply(200, prepared[name][start], {})
         elif name == "busy" and len(asked_at[name]) == 2:
@@ -215,6 +220,33 @@ def test_large_search(count=10_000):
     assert [line.split()[-2:] for line in table.splitlines()] == expected
 
 
+# The processor time that it takes to merge two archives of this size. The one that wins ties
+# answers last, so its sales go ahead of the other's, push them off the list or replace them.
+def time_to_merge(size, per_day, has_duplicates, lists_all):
+    house = "late" if has_duplicates else "early"
+    early = [sale(house, number, per_day) for number in reversed(range(size))]
+    prepare("early", sorted(early, key=lambda each: each["date"], reverse=True), 1000)
+    prepare("late", [sale("late", number, per_day) for number in range(size)], 1000)
+    asked_at.clear()
+
+    before = resource.getrusage(resource.RUSAGE_CHILDREN).ru_utime
+    process = start(["late", "early"], "-n", str(2 * size if lists_all else size), "--timeout", "60s")
+    table, messages = finish(process)
+    assert process.returncode == 0, messages
+    assert len(table.splitlines()) == (2 * size if lists_all and not has_duplicates else size)
+    return resource.getrusage(resource.RUSAGE_CHILDREN).ru_utime - before
+
+
+# Ten times the sales would take a hundred times as long if each had to move or search the others.
+def test_work_keeps_in_proportion():
+    too_slow = []
+    for shape in itertools.product([10, 1_000_000], [False, True], [False, True]):
+        small, large = time_to_merge(4_000, *shape), time_to_merge(40_000, *shape)
+        if large > 25 * small + 0.5:
+            too_slow.append(f"{shape}: {small:.2f} s, then {large:.2f} s")
+    assert not too_slow, too_slow
+
+
 server = Server(("127.0.0.1", int(os.environ["PORT"])), Archives)
 threading.Thread(target=server.serve_forever, daemon=True).start()
 test_delay()
@@ -225,4 +257,5 @@ test_interrupt_after_large_pages()
 test_https_page_with_no_length()
 test_page_too_large()
 test_large_search()
+test_work_keeps_in_proportion()
 finished.set()
