@@ -6,10 +6,10 @@ import ./collector { Collection }
 
 pub fn sales_table(found: Collection, archives: [Archive]) -> Text {
   // Each sale on the list gets a row.
-  claim before unicode.format_table(rows, _) { rows.size == found.search.shortlist.listings.size }
+  claim before unicode.format_table(rows, _) { rows.size == found.search.shortlist.listings().size }
 
   var rows: List<List<Text>> = []
-  for listing in found.search.shortlist.listings {
+  for listing in found.search.shortlist.to_list() {
     sale = listing.sale
     rows.push([
       "{sale.date}",
@@ -34,11 +34,11 @@ pub fn summary(found: Collection, archives: [Archive]) -> Text {
   var lines = unfinished.map(position => unfinished_line(found, archives[position], position))
 
   list = found.search.shortlist
-  count = "Found {list.listings.size} of {list.wanted.with_noun("comparable", "comparables")}."
+  count = "Found {list.size()} of {list.wanted.with_noun("comparable", "comparables")}."
   lines.push(
     if not unfinished.is_empty() {
       "{count} The list may be missing sales."
-    } else if list.listings.size < list.wanted {
+    } else if list.size() < list.wanted {
       "{count} The archives have no more."
     } else {
       "{count} No archive has a newer one."

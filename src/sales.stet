@@ -15,7 +15,10 @@ pub data Sale is Json {
   currency: Name,
 }
 
-// Archives word titles and convert prices in their own ways, so those aren't compared.
-pub fn Sale.is_same_sale(self, other: Sale) -> Bool {
-  @date == other.date and @lot == other.lot and @auction == other.auction and @house == other.house
+// What two copies of a sale have in common. Archives word titles and convert prices in their own
+// ways, so those aren't part of it.
+pub data SaleId { date: time.Date, house: Name, auction: Name, lot: Name }
+
+pub fn Sale.id(self) -> SaleId {
+  SaleId { date: @date, house: @house, auction: @auction, lot: @lot }
 }

@@ -27,12 +27,12 @@ pub type Search {
   pub readonly remainders: List<Remainder>,
   taken: ProofOnly<List<Listing>> = proof_only([]),
 }
-  claim every kept in @shortlist.listings { @taken.has(kept) }
+  claim every kept in @shortlist.listings() { @taken.has(kept) }
   claim every listing in @taken { @shortlist.accounts_for(listing) }
   claim every listing in @taken { @misses_nothing(listing.sale, listing.archive) }
 
 pub fn Search.new(wanted: Count, archive_count: Size) -> Search {
-  claim result.shortlist.wanted == wanted and result.shortlist.listings.is_empty()
+  claim result.shortlist.wanted == wanted and result.shortlist.listings().is_empty()
   claim result.remainders.size == archive_count and result.taken.is_empty()
   claim every remainder in result.remainders { remainder is :any_date }
 
@@ -45,7 +45,7 @@ pub fn Search.could_improve(self, archive: Size) -> Bool {
   // Nothing is missed: the list is full, and no sale that's left could pass any that's on it.
   claim every date: time.Date {
     if not result and @remainders[archive].may_hold(date) {
-      @shortlist.listings.size == @shortlist.wanted and every kept in @shortlist.listings {
+      @shortlist.listings().size == @shortlist.wanted and every kept in @shortlist.listings() {
         kept.sale.date > date or (kept.sale.date == date and kept.archive <= archive)
       }
     }
@@ -101,11 +101,11 @@ pub fn Search.add_page(edit self, archive: Size, sales: [Sale], is_last: Bool) -
   claim @taken
     == if result { old @taken + sales.map(sale => Listing { sale, archive }) } else { old @taken }
   claim @shortlist.wanted == old @shortlist.wanted
-  claim if not result { @shortlist.listings == old @shortlist.listings }
+  claim if not result { @shortlist.listings() == (old @shortlist).listings() }
 
   // Nothing is made up, and nothing is lost except to something better.
-  claim every kept in @shortlist.listings {
-    (old @shortlist.listings).has(kept) or (kept.archive == archive and sales.has(kept.sale))
+  claim every kept in @shortlist.listings() {
+    (old @shortlist).listings().has(kept) or (kept.archive == archive and sales.has(kept.sale))
   }
 
   claim if result {
@@ -147,8 +147,8 @@ pub fn Search.snapshot(self) -> Search {
 // Whether the appraiser has lost nothing by this sale of this archive: it's listed, from that
 // archive or an earlier one, or the list is full of sales that come before it or tie with it.
 spec fn Search.misses_nothing(self, sale: Sale, archive: Int) -> Bool {
-  (any kept in @shortlist.listings { is_one_lot(kept.sale, sale) and kept.archive <= archive })
-    or (@shortlist.listings.size == @shortlist.wanted and every kept in @shortlist.listings {
+  (any kept in @shortlist.listings() { is_one_lot(kept.sale, sale) and kept.archive <= archive })
+    or (@shortlist.listings().size == @shortlist.wanted and every kept in @shortlist.listings() {
       kept.sale.date > sale.date or (kept.sale.date == sale.date and kept.archive <= archive)
     })
 }

@@ -41,7 +41,7 @@ test "a page that's out of order is refused, and the archive's dates are no long
   var search = Search.new(2, 2)
   expect search.add_page(0, [sale(5, 1)], is_last: false)
   expect not search.add_page(0, each([sale(6, 1), sale(4, 1)], [sale(3, 1), sale(4, 1)]), true)
-  expect search.shortlist.listings.map(listing => listing.sale) == [sale(5, 1)]
+  expect search.shortlist.to_list().map(listing => listing.sale) == [sale(5, 1)]
 
   expect search.add_page(1, [sale(9, 1), sale(8, 1)], is_last: true)
   expect search.could_improve(0)
@@ -65,5 +65,5 @@ test "stopping early finds what reading everything would, in any order of pages"
     expect search.add_page(archive, page, is_last: sent[archive] == archives[archive].size)
   }
 
-  expect search.shortlist.listings == newest_of_all(archives, wanted)
+  expect search.shortlist.to_list() == newest_of_all(archives, wanted)
 }

@@ -1,6 +1,7 @@
 // The best sales that have been seen so far. This decides ties and duplicates.
+import sorted { SortedMap }
 import time
-import ./sales { Sale }
+import ./sales { Sale, SaleId }
 
 pub type Count = Int where it >= 1, "has to be at least 1"
 
@@ -18,63 +19,86 @@ pub data Listing { sale: Sale, archive: Size }
 
 pub fn Listing.rank(self) -> Rank { Rank { date: @sale.date, archive: @archive } }
 
-pub type Shortlist { pub readonly wanted: Count, pub readonly listings: List<Listing> }
-  claim @listings.size <= @wanted
-  // Newest first, whatever `Rank.beats` says.
-  claim every i in 0..@listings.size, j in 0..i { @listings[i].sale.date <= @listings[j].sale.date }
-  claim every i in 0..@listings.size, j in 0..i {
-    not @listings[i].rank().beats(@listings[j].rank())
-  }
-  claim every i in 0..@listings.size, j in 0..i {
-    not @listings[i].sale.is_same_sale(@listings[j].sale)
-  }
-  // Ties and duplicates as README.md gives them, whatever `beats` and `is_same_sale` say.
-  claim every i in 0..@listings.size, j in 0..i {
-    if @listings[i].sale.date == @listings[j].sale.date {
-      @listings[j].archive <= @listings[i].archive
-    }
-  }
-  claim every i in 0..@listings.size, j in 0..i {
-    not is_one_lot(@listings[i].sale, @listings[j].sale)
-  }
+// Sorts the best listing first. `turn` counts the listings that were added before it.
+data Place { age: (Int, Int, Int), archive: Size, turn: Int }
 
-// What README.md calls a duplicate. This is kept apart from `Sale.is_same_sale`, which it checks.
+Place is Ordered
+
+fn Listing.place(self, turn: Int) -> Place {
+  date = @sale.date
+  Place { age: (-date.year, -date.month, -date.day), archive: @archive, turn }
+}
+
+// `places` finds a sale in `by_place`, so that no offer has to search or move the whole list.
+pub type Shortlist {
+  pub readonly wanted: Count,
+  by_place: SortedMap<Place, Listing>,
+  places: Map<SaleId, Place>,
+  turns: Int,
+}
+  claim @by_place.is_valid()
+  claim every entry in @by_place.entries() {
+    entry.key == entry.value.place(entry.key.turn)
+      and entry.key.turn < @turns
+      and @places.get(entry.value.sale.id()) == entry.key
+  }
+  claim every id, place in @places {
+    @by_place.get(place) is some(listing) and listing.sale.id() == id
+  }
+  claim @listings().size <= @wanted
+
+// What README.md calls a duplicate. This is kept apart from `Sale.id`, which it checks.
 pub spec fn is_one_lot(a: Sale, b: Sale) -> Bool {
   a.date == b.date and a.house == b.house and a.auction == b.auction and a.lot == b.lot
 }
 
 pub fn Shortlist.new(wanted: Count) -> Shortlist {
-  claim result.wanted == wanted and result.listings.is_empty()
+  claim result.wanted == wanted and result.listings().is_empty()
 
-  Shortlist { wanted, listings: [] }
+  Shortlist { wanted, by_place: SortedMap.new(), places: Map(), turns: 0 }
+}
+
+// What's on the list, best first.
+pub spec fn Shortlist.listings(self) -> [Listing] { @by_place.entries().map(entry => entry.value) }
+
+pub fn Shortlist.to_list(self) -> List<Listing> {
+  claim result == @listings()
+
+  // Newest first, whatever `Rank.beats` says.
+  claim every i in 0..result.size, j in 0..i { result[i].sale.date <= result[j].sale.date }
+  claim every i in 0..result.size, j in 0..i { not result[i].rank().beats(result[j].rank()) }
+  claim every i in 0..result.size, j in 0..i { result[i].sale.id() != result[j].sale.id() }
+
+  // Ties and duplicates as README.md gives them, whatever `beats` and `Sale.id` say.
+  claim every i in 0..result.size, j in 0..i {
+    if result[i].sale.date == result[j].sale.date { result[j].archive <= result[i].archive }
+  }
+
+  claim every i in 0..result.size, j in 0..i { not is_one_lot(result[i].sale, result[j].sale) }
+
+  @by_place.values()
+}
+
+pub fn Shortlist.size(self) -> Size {
+  claim result == @listings().size
+
+  @by_place.size
 }
 
 // Whether a sale of this rank would get on the list, if it isn't there already.
 pub fn Shortlist.has_room_for(self, rank: Rank) -> Bool {
-  claim result == (@listings.size < @wanted or any kept in @listings { rank.beats(kept.rank()) })
+  claim result
+    == (@listings().size < @wanted or any kept in @listings() { rank.beats(kept.rank()) })
 
-  @listings.size < @wanted or rank.beats(@listings[@wanted - 1].rank())
+  @by_place.size < @wanted or (@by_place.last() is some(worst) and rank.beats(worst.value.rank()))
 }
 
 // Whether the list does right by this listing: it has that sale at least as high, or it's full of
 // sales that are at least as good.
 pub spec fn Shortlist.accounts_for(self, listing: Listing) -> Bool {
-  not @has_room_for(listing.rank()) or any kept in @listings {
-    kept.sale.is_same_sale(listing.sale) and not listing.rank().beats(kept.rank())
+  not @has_room_for(listing.rank()) or any kept in @listings() {
+    kept.sale.id() == listing.sale.id() and not listing.rank().beats(kept.rank())
   }
-}
-
-// The position of another copy of this sale. Only its own day has to be searched.
-fn Shortlist.find(self, sale: Sale) -> Int? {
-  claim (result is none) == every kept in @listings { not kept.sale.is_same_sale(sale) }
-  claim if result is some(at) {
-    0 <= at < @listings.size and @listings[at].sale.is_same_sale(sale)
-  }
-
-  start = @listings.partition_point(kept => kept.sale.date > sale.date)
-  end = @listings.partition_point(kept => kept.sale.date >= sale.date)
-  offset = try @listings[start..end].find_where(kept => kept.sale.is_same_sale(sale))
-  start + offset
 }
 
 // Puts a listing in its place, if it earns one. It goes after any others of the same rank, so an
@@ -83,7 +107,7 @@ pub fn Shortlist.offer(edit self, listing: Listing) {
   claim @wanted == old @wanted
 
   // Nothing is made up, and nothing is lost except to something better.
-  claim every kept in @listings { kept == listing or (old @listings).has(kept) }
+  claim every kept in @listings() { kept == listing or (old self).listings().has(kept) }
   claim @accounts_for(listing)
   claim every other: Listing {
     if (old self).accounts_for(other) { @accounts_for(other) }
@@ -94,17 +118,49 @@ pub fn Shortlist.offer(edit self, listing: Listing) {
     if @has_room_for(rank) { (old self).has_room_for(rank) }
   }
 
-  claim if not (old self).has_room_for(listing.rank()) { @listings == old @listings }
+  claim if not (old self).has_room_for(listing.rank()) { @listings() == (old self).listings() }
 
   rank = listing.rank()
   if not @has_room_for(rank) { return }
 
-  if @find(listing.sale) is some(twin) {
-    if not rank.beats(@listings[twin].rank()) { return }
-    _ = @listings.remove(twin)
-  } else if @listings.size == @wanted {
-    _ = @listings.pop()
+  if @places.get(listing.sale.id()) is some(twin) {
+    if listing.archive >= twin.archive { return }
+    @remove(listing.sale.id())
+  } else if @size() == @wanted {
+    worst = @by_place.last() else panic("a full list isn't empty")
+    @remove(worst.value.sale.id())
   }
 
-  @listings.insert(@listings.partition_point(kept => not rank.beats(kept.rank())), listing)
+  @add(listing)
+
+  // A listing that's gone gave way to a better copy, or would no longer get on the list.
+  prove every kept in (old self).listings() {
+    @listings().has(kept)
+      or (kept.sale.id() == listing.sale.id() and rank.beats(kept.rank()))
+      or not @has_room_for(kept.rank())
+  }
+}
+
+fn Shortlist.remove(edit self, id: SaleId) {
+  proved require any kept in @listings() { kept.sale.id() == id }
+  claim @wanted == old @wanted and @listings().size == (old self).listings().size - 1
+  claim every kept in @listings() { kept.sale.id() != id and (old self).listings().has(kept) }
+  claim every kept in (old self).listings() { kept.sale.id() == id or @listings().has(kept) }
+
+  place = @places.swap_remove(id) else panic("it's on the list")
+  _ = @by_place.remove(place)
+}
+
+fn Shortlist.add(edit self, listing: Listing) {
+  proved require @listings().size < @wanted
+  proved require every kept in @listings() { kept.sale.id() != listing.sale.id() }
+  claim @wanted == old @wanted and @listings().size == (old self).listings().size + 1
+  claim @listings().has(listing)
+  claim every kept in @listings() { kept == listing or (old self).listings().has(kept) }
+  claim every kept in (old self).listings() { @listings().has(kept) }
+
+  place = listing.place(@turns)
+  @turns += 1
+  @places[listing.sale.id()] = place
+  _ = @by_place.put(place, listing)
 }

@@ -5,7 +5,7 @@ import ./samples { Day, Lot, newest_of_all, sale, stock }
 fn kept(wanted: Count, offers: [(Int, Int, Size)]) -> List<Text> {
   var list = Shortlist.new(wanted)
   for (day, lot, archive) in offers { list.offer(Listing { sale: sale(day, lot), archive }) }
-  list.listings.map(each => "day {each.sale.date.day} lot {each.sale.lot} from {each.archive}")
+  list.to_list().map(each => "day {each.sale.date.day} lot {each.sale.lot} from {each.archive}")
 }
 
 test "only the newest are kept, newest first" {
@@ -25,10 +25,10 @@ test "a duplicate takes one place, and the earlier archive's copy is shown" {
 
 test "a sale is known by its date, house, auction and lot" {
   one = sale(5, 1)
-  expect one.is_same_sale(Sale { ..one, title: "Urn", price: 1500, currency: "USD" })
-  expect not one.is_same_sale(
+  expect one.id() == Sale { ..one, title: "Urn", price: 1500, currency: "USD" }.id()
+  other =
     each(sale(6, 1), sale(5, 2), Sale { ..one, house: "Marsh" }, Sale { ..one, auction: "A2" })
-  )
+  expect one.id() != other.id()
 }
 
 test "the year and the month count for more than the day" {
@@ -38,7 +38,7 @@ test "the year and the month count for more than the day" {
     list.offer(Listing { sale: Sale { ..sale(1, 1), date }, archive: 0 })
   }
 
-  expect list.listings.map(each => "{each.sale.date}")
+  expect list.to_list().map(each => "{each.sale.date}")
     == ["9999-01-01", "2026-02-01", "2026-01-31", "2025-12-31"]
 }
 
@@ -51,5 +51,5 @@ test "it matches the model, whichever archive is first" (a: [(Day, Lot)], b: [(D
     for each in archives[archive] { list.offer(Listing { sale: each, archive }) }
   }
 
-  expect list.listings == newest_of_all(archives, wanted)
+  expect list.to_list() == newest_of_all(archives, wanted)
 }
