@@ -115,7 +115,8 @@ class Server(http.server.ThreadingHTTPServer):
 def serve_https(folder):
     key, certificate = f"{folder}/key.pem", f"{folder}/certificate.pem"
     subprocess.run(["openssl", "req", "-x509", "-newkey", "rsa:2048", "-nodes", "-subj", "/CN=test",
-                    "-addext", "subjectAltName=IP:127.0.0.1", "-addext", "basicConstraints=CA:FALSE",
+                    "-addext", "subjectAltName=IP:127.0.0.1",
+                    "-addext", "basicConstraints=CA:FALSE",
                     "-keyout", key, "-out", certificate], check=True, capture_output=True)
     os.environ["SSL_CERT_FILE"] = certificate
     context = ssl.SSLContext(ssl.PROTOCOL_TLS_SERVER)
@@ -230,10 +231,11 @@ def time_to_merge(size, per_day, has_duplicates, lists_all):
     asked_at.clear()
 
     before = resource.getrusage(resource.RUSAGE_CHILDREN).ru_utime
-    process = start(["late", "early"], "-n", str(2 * size if lists_all else size), "--timeout", "60s")
+    count = 2 * size if lists_all else size
+    process = start(["late", "early"], "-n", str(count), "--timeout", "60s")
     table, messages = finish(process)
     assert process.returncode == 0, messages
-    assert len(table.splitlines()) == (2 * size if lists_all and not has_duplicates else size)
+    assert len(table.splitlines()) == (size if has_duplicates else count)
     return resource.getrusage(resource.RUSAGE_CHILDREN).ru_utime - before
 
 
