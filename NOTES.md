@@ -2,9 +2,19 @@
 
 ## Open questions
 - **Should a sale that's dated in the future be refused?** The spec doesn't say. It's taken as the
-  archive gives it, so it comes first, where the appraiser will see it.
+  archive gives it, so it comes first, where the appraiser will see it, and takes up a place.
 - **Is any retry delay too long to wait for?** The spec says that delays are honored, so none is.
   The appraiser is told of the wait, and can interrupt it.
+- **What if an archive asks for a delay that can't be read?** That's a Retry-After such as "30s", a
+  date that isn't in GMT, or a reply whose headers are cut off or invalid. It's asked again after
+  the usual pause, which may be too soon. It could be given up on instead, and its sales lost.
+- **Should a Retry-After that comes with a page delay the next page?** The spec only speaks of
+  retries, so with status 200 it's ignored.
+- **Should there be a limit on pages that add nothing?** There's none, so an archive that sends new
+  cursors forever is asked as fast as it answers, until the appraiser interrupts. A limit could drop
+  an archive that still had better sales.
+- **Is 5 s long enough to stop in?** If taking in the pages that have already come takes longer, an
+  interrupt ends the program with nothing printed. That takes a list of millions of sales.
 
 ## Rules that must always hold
 1. I get the newest sales that the archives have, newest first, and as many as I asked for if there
@@ -28,11 +38,12 @@
 - Each attempt is one request, on a connection of its own.
 - A reply that asks for a delay uses up an attempt, like any other failure.
 - A Retry-After date is measured from the reply's Date header, or by our own clock if it has none
-  that can be read. A Retry-After that can't be read counts as none. Of several, the longest counts.
+  that can be read. Of several delays, the longest counts.
 - A page is used whole or not at all. An archive's earlier pages are kept when it fails.
 - An archive that failed isn't reported as unfinished if its dates show that it couldn't have
   improved the final list. One whose sales were out of order always is.
-- An archive that repeats a cursor is given up on. One that keeps sending new cursors is followed
-  for as long as it could improve the list, even if its pages are empty.
+- An archive that repeats a cursor is given up on.
 - Two archives can't have the same name.
 - SIGTERM and SIGHUP stop the search as Ctrl-C does.
+- An interrupt that comes while the results are being printed ends the program at once.
+- Nothing in the table is shortened, so one long title widens every row.

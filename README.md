@@ -44,7 +44,7 @@ a wrong command line, and 3 if output was lost. After an interrupt it ends by th
 Adding `&cursor=c2` gets the next page. On the last, `next` is null or left out. A page may have any
 number of sales, even none, in up to 16 MiB, and may be sent with gzip. Every field of a sale is
 required, and a price has at most two decimal places. To ask for a delay, an archive refuses with a
-`Retry-After` header, in seconds or as a date.
+`Retry-After` header, in seconds or as an HTTP date, which is in GMT.
 
 ## What's proved, and what's tested
 ### Proved
@@ -64,8 +64,8 @@ required, and a price has at most two decimal places. To ask for a delay, an arc
 
 **Paging:**
 - Each archive is read once, from its first page, and each later page is asked for by the cursor of
-  the one before. Each page that's decoded is taken in whole, unless it's out of order. Building the
-  URL and decoding the reply are only tested.
+  the one before. Each page that's accepted is taken in whole, unless it's out of order. Building
+  the URL, and decoding and accepting the reply, are only tested.
 - However many pages there are, and whatever they hold, reading only stops when the archive is ruled
   out, sends its last page, fails for good, uses up a page's attempts, breaks the order or repeats a
   cursor, or when its task is canceled. Which failures are for good is only tested. So is that only
@@ -75,15 +75,15 @@ required, and a price has at most two decimal places. To ask for a delay, an arc
 - Each attempt at a page follows a check that its archive isn't ruled out, and there are no more
   attempts than the limit. The HTTP client is set not to retry or to reuse a connection, and nothing
   else uses the network. That an attempt is then just one request is only tested.
-- A refusal's Retry-After is taken in full. A date in it is measured from the reply's Date, or else
-  from when the reply is read. Parsing those headers is only tested, and so is that the client hands
-  them over when the body is broken.
+- Each Retry-After of a refusal that can be read is taken in full. A date in it is measured from the
+  reply's Date, or else from when the reply is read. Parsing those headers is only tested, as are
+  splitting several that share a line, and that the client hands them over when the body is broken.
 - Each retry follows a wait for at least that delay, and for no more than 8 s unless the delay is
   longer. That the pause doubles, and that a wait really takes so long, are only tested.
 
 **What's printed:**
 - A row is made for each sale on the list, and a line for each unfinished archive. What they say,
-  and that they reach the output, are only tested.
+  their order and that they reach the output are only tested.
 - A `Retrying` or `Unfinished:` line has no line break or other ASCII control character. Other
   controls, and those in the table, are only tested.
 - Once the results are printed, the exit code that's chosen is 0 only if no archive is unfinished
@@ -93,12 +93,14 @@ A proof about what a call returns doesn't say that it does return, or that it ca
 
 ### Only tested
 Besides what's named above: asking the archives at once, so that one's delay doesn't hold up the
-others, cutting short a wait that no longer matters, interrupts, and reading the command line.
+others, cutting short a wait that no longer matters, interrupts, reading the command line, and that
+the work keeps in proportion to the number of sales.
 
 The tests run the whole command against fake archives that are slow, busy or broken and that cut
 their pages anywhere. They interrupt it and make its calls fail, and compare it with a model that
 reads everything. test/run.py runs the built program on real sockets, with refusals whose bodies are
-broken, a page that's too large, a real Ctrl-C and a search for 10,000 sales.
+broken, hang-ups, https (for which it needs `openssl`), a page that's too large, a real Ctrl-C and
+pages of 100,000 sales.
 
 ### Checked at run time
 That each archive's sales really are newest first, as far as they're read, that each page keeps to
