@@ -256,6 +256,30 @@ test "a wrong command line is refused" {
   })
 }
 
+// ## Idle pages
+
+// Adds an archive that sends these pages in turn, each with a new cursor but the last.
+fn add_pages(name: Str, pages: [List<Sale>]) {
+  add_archive(name, [], replies: List.filled_by(pages.size, at => {
+    page = Page { sales: pages[at], next: if at + 1 < pages.size { "c{at}" } else { none } }
+    (at, FakeResponse { body: json.encode(page) })
+  }))
+}
+
+test "an archive that only sends empty pages is given up on after 100" {
+  scene(() => {
+    add_pages("x", List.filled(300, []))
+    add_archive("g", [9, 8])
+    run = search("-n 2")
+    expect asked_at("x").size == 100
+    expect run.exit_code == 1 and days(run.stdout) == [9, 8]
+    expect run.stderr.lines() == [
+      "Unfinished: x: sent nothing new in 100 pages",
+      "Found 2 of 2 comparables. The list may be missing sales.",
+    ]
+  })
+}
+
 // ## Retries
 
 fn busy_for(seconds: Int) -> FakeResponse {
