@@ -4,15 +4,16 @@ import io
 import printf
 import tasks
 import ./archives { Archive, Cursor, Page }
+import ./sales { Sale }
 import ./search { Search }
-import ./shortlist { Count }
+import ./shortlist { Count, is_one_lot }
 
 // The pause before a retry doubles from the first to the longest, unless the archive asks for more.
 const first_pause = 500ms
 const longest_pause = 8s
 
-// `max_attempts` is for each page.
-pub data Job { query: Text, wanted: Count, max_attempts: Count }
+// `max_attempts` is for each page, and `max_idle_pages` is for those that come in a row.
+pub data Job { query: Text, wanted: Count, max_attempts: Count, max_idle_pages: Count }
 
 // Why an archive's task ended. It may be canceled because it's no longer needed.
 pub type Ending = not_needed | gave_up(reason: Text) | canceled
@@ -86,11 +87,18 @@ fn read_archive(archive: Archive, position: Size, job: Job) -> Ending {
       and fetch_page.calls.size == Findings.add_page.calls.size + 1
   }
 
-  // It goes on until there's a reason to stop, however many pages there are and whatever they hold.
+  // No page is asked for once the idle pages in a row have reached the limit.
+  claim before fetch_page(_, _, _, _) { idle_run(pages_taken()) < job.max_idle_pages }
+
+  // It goes on until there's a reason to stop, however many pages there are.
   claim fetch_page failed result or match result {
     :not_needed =>
       last fetch_page returned page and page.next is none and last Findings.add_page returned true
-    :gave_up(_) => last Findings.add_page returned false or is_cursor_repeated()
+    :gave_up(_) => last Findings.add_page returned false
+      or is_cursor_repeated()
+      or (idle_run(pages_taken()) == job.max_idle_pages
+        and last fetch_page returned page
+        and page.next is not none)
     :canceled => false
   }
 
@@ -114,6 +122,22 @@ fn read_archive(archive: Archive, position: Size, job: Job) -> Ending {
 // Whether the latest page points to one that was asked for already.
 spec fn is_cursor_repeated() -> Bool {
   last fetch_page returned page and page.next is not none and fetch_page(cursor: page.next) called
+}
+
+// The sales of each page that this archive has sent.
+spec fn pages_taken() -> [[Sale]] { Findings.add_page.calls.map(call => call.args.sales) }
+
+// How many idle pages these end with. A page is idle if an earlier one had each of its sales.
+spec fn idle_run(pages: [[Sale]]) -> Int {
+  latest = pages.last() else return 0
+  earlier = pages[..pages.size - 1]
+  is_idle = every sale in latest {
+    any page in earlier {
+      any other in page { is_one_lot(other, sale) }
+    }
+  }
+
+  if is_idle { idle_run(earlier) + 1 } else { 0 }
 }
 
 // Asks for one page until it comes. Fails with the Ending if there's a reason to stop first.

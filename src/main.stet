@@ -11,11 +11,12 @@ import ./shortlist { Count }
 
 // Prints the newest auction sales that match a search, from several archives at once.
 data Options {
-  query: Name,             // what to search for
-  archives: Addresses,     // an archive to search. Ties go to the one that's named first
-  count: Count = 10,       // how many sales to find
-  timeout: Timeout = 10s,  // how long to wait for each reply
-  attempts: Count = 5,     // how many times to ask for a page before giving up on its archive
+  query: Name,              // what to search for
+  archives: Addresses,      // an archive to search. Ties go to the one that's named first
+  count: Count = 10,        // how many sales to find
+  timeout: Timeout = 10s,   // how long to wait for each reply
+  attempts: Count = 5,      // how many times to ask for a page before giving up on its archive
+  idle_pages: Count = 100,  // how many pages in a row may have nothing new before giving up
 }
 
 Options is cli.Cli {
@@ -86,6 +87,7 @@ fn main() -> u8 {
       and job.query == options.query
       and job.wanted == options.count
       and job.max_attempts == options.attempts
+      and job.max_idle_pages == options.idle_pages
       and archives.size == options.archives.size
   }
 
@@ -95,6 +97,7 @@ fn main() -> u8 {
     query: options.query,
     wanted: options.count,
     max_attempts: options.attempts,
+    max_idle_pages: options.idle_pages,
   }
 
   // A signal cancels the requests and the waits, and leaves what has been found.

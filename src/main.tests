@@ -280,6 +280,98 @@ test "an archive that only sends empty pages is given up on after 100" {
   })
 }
 
+test "an archive that keeps sending the same sale is given up on, and the sale is kept" {
+  scene(() => {
+    add_pages("x", List.filled(20, [sale(1, 8)]))
+    (limit, pages) = each((3, "3 pages"), (1, "1 page"))
+    run = search("-n 10 --idle-pages {limit}")
+    expect asked_at("x").size == 1 + limit
+    expect run.exit_code == 1 and printed(run.stdout) == ["2026-01-01 8 x"]
+    expect run.stderr.lines()[0]
+      == "Unfinished: x (read back to 2026-01-01): sent nothing new in {pages}"
+  })
+}
+
+test "a new sale starts the count again, and an archive whose last page is idle has finished" {
+  scene(() => {
+    add_pages("x", [[], [], [sale(1, 8)], [], [], [sale(1, 9)], [], [], []])
+    run = search("-n 10 --idle-pages 3")
+    expect asked_at("x").size == 9
+    expect run.exit_code == 0 and printed(run.stdout) == ["2026-01-01 8 x", "2026-01-01 9 x"]
+  })
+}
+
+test "an idle archive isn't unfinished if its dates turn out to rule it out" {
+  scene(() => {
+    add_pages("x", List.filled(20, [sale(1, 8)]))
+    add_archive("new", [9, 8], delay_ms: 1000)
+    run = search("-n 2 --idle-pages 3")
+    expect asked_at("x").size == 4
+    expect run.exit_code == 0 and days(run.stdout) == [9, 8]
+  })
+}
+
+test "a circle is still called one if it closes on the last idle page that's allowed" {
+  scene(() => {
+    same_page = FakeResponse { body: `{"sales":[],"next":"again"}` }
+    add_archive("stuck", [], replies: [(0, same_page), (1, same_page)])
+    expect search("--idle-pages 2").stderr.lines()[0]
+      == "Unfinished: stuck: its pages go round in a circle"
+  })
+}
+
+test "the limit on idle pages has to be a whole number, and at least 1" {
+  scene(() => {
+    (limit, problem) = each(("0", "at least 1"), ("many", "integer"))
+    run = run_command("vase -a x=http://x.example --idle-pages {limit}")
+    expect run.exit_code == 2 and run.stdout == "" and run.stderr.contains(problem)
+  })
+}
+
+test "an archive that can't be reached gets its attempts, whatever the limit on idle pages" {
+  scene(() => {
+    add_archive("x", [9])
+    set_peer("x", :down)
+    (limit, attempts, ending) = each((1, 2, "after 2 attempts"), (1_000_000, 1, "after 1 attempt"))
+    run = search("--idle-pages {limit} --attempts {attempts}")
+    expect run.exit_code == 1 and run.stdout == ""
+    expect run.stderr.lines()
+      .any(line => line.starts_with("Unfinished: x: ") and line.ends_with(ending))
+  })
+}
+
+// A page's lots, which are all of one day, and whether the first attempt at it fails.
+data Turn { lots: List<Lot>, fails_first: Bool }
+
+test "an archive is asked until its idle pages in a row reach the limit, and no longer" (
+  turns: [Turn],
+) {
+  scene(() => {
+    // Another archive has already sent all of these sales, and so takes their places on the list.
+    add_pages("other", [[1, 2, 3, 4].map(lot => sale(5, lot))])
+
+    limit = 1 + Sim.below(4)
+    var replies = List<FakeResponse>(), sent = Set<Int>(), idle = 0, requests: Int? = none
+    for at, Turn { lots, fails_first } in turns {
+      if fails_first { replies.push(FakeResponse { status: 500 }) }
+
+      // A sale isn't new just because it's worded or priced in another way.
+      sales = lots.map(lot => Sale { ..sale(5, lot), title: "Vase {at}", currency: "C{at}" })
+      replies.push(FakeResponse { body: json.encode(Page { sales, next: "c{at}" }), delay_ms: 100 })
+      idle = if lots.all(lot => sent.has(lot)) { idle + 1 } else { 0 }
+      for lot in lots { sent.add(lot) }
+      if idle == limit and requests is none { requests = replies.size }
+    }
+
+    replies.push(FakeResponse { body: `{"sales":[]}` })
+    add_archive("x", [], replies: List.filled_by(replies.size, at => (at, replies[at])))
+    run = search("--idle-pages {limit}")
+    expect asked_at("x").size == (requests else replies.size)
+    expect run.exit_code == if requests is none { 0 } else { 1 }
+    expect run.stderr.contains("Unfinished: x") == (requests is not none)
+  })
+}
+
 // ## Retries
 
 fn busy_for(seconds: Int) -> FakeResponse {
