@@ -10,9 +10,6 @@
   the usual pause, which may be too soon. It could be given up on instead, and its sales lost.
 - **Should a Retry-After that comes with a page delay the next page?** The spec only speaks of
   retries, so with status 200 it's ignored.
-- **Should there be a limit on pages that add nothing?** There's none, so an archive that sends new
-  cursors forever is asked as fast as it answers, until the appraiser interrupts. A limit could drop
-  an archive that still had better sales.
 - **Is 5 s long enough to stop in?** If taking in the pages that have already come takes longer, an
   interrupt ends the program with nothing printed. That takes a list of millions of sales.
 
@@ -20,12 +17,15 @@
 1. I get the newest sales that the archives have, newest first, and as many as I asked for if there
    are that many.
 2. No sale is listed twice, even if several archives have it.
-3. An archive is never dropped while it could still improve my results.
+3. An archive is never dropped while it could still improve my results, unless it fails. Reaching the
+   limit of idle pages counts as failing.
 4. An archive isn't asked again, or waited for, once the dates show that it can't.
 5. An archive that asks for a delay isn't asked again before the delay is over, and it doesn't hold
    up the others.
 6. If an archive keeps failing, or I interrupt, I still get what was found, and I'm told of every
-   archive that might have had something better.
+   archive that might have had something better. That includes one given up on for idle pages.
+7. No archive is asked for another page after the limit of idle pages in a row, and none is given up
+   on for idle pages before that.
 
 ## Other rules
 - A timeout, a failed connection, a page that broke off, a 408, 425, 429 or 5xx, and any refusal
@@ -42,7 +42,8 @@
 - A page is used whole or not at all. An archive's earlier pages are kept when it fails.
 - An archive that failed isn't reported as unfinished if its dates show that it couldn't have
   improved the final list. One whose sales were out of order always is.
-- An archive that repeats a cursor is given up on.
+- An archive that repeats a cursor is given up on. That's the reason given even if the same page
+  reaches the limit of idle pages.
 - Two archives can't have the same name.
 - SIGTERM and SIGHUP stop the search as Ctrl-C does.
 - An interrupt that comes while the results are being printed ends the program at once.

@@ -28,6 +28,9 @@ It prints the sales to standard output, and the rest to standard error:
   copy from the archive that's named first is shown.
 - **Retries.** A page gets 5 attempts (`--attempts`) of 10 s each (`--timeout`). The pause between
   them doubles from 0.5 s to 8 s, or is as long as the archive asks, if that's longer.
+- **Idle pages** have no sale that their archive hadn't already sent, by the rule for duplicates.
+  After 100 in a row (`--idle-pages`), the archive counts as failed, unless that was its last page.
+  A new sale starts the count again, even if it gets no place on the list. A failed attempt doesn't.
 - **Stopping early.** If an archive keeps failing, or you press Ctrl-C, it prints what it has, and
   an `Unfinished:` line for each archive that might have had something better.
 
@@ -66,10 +69,11 @@ required, and a price has at most two decimal places. To ask for a delay, an arc
 - Each archive is read once, from its first page, and each later page is asked for by the cursor of
   the one before. Each page that's accepted is taken in whole, unless it's out of order. Building
   the URL, and decoding and accepting the reply, are only tested.
-- However many pages there are, and whatever they hold, reading only stops when the archive is ruled
-  out, sends its last page, fails for good, uses up a page's attempts, breaks the order or repeats a
-  cursor, or when its task is canceled. Which failures are for good is only tested. So is that only
-  an interrupt, or being ruled out, cancels a task.
+- No archive is asked for another page once its idle pages in a row have reached the limit.
+- However many pages there are, reading only stops when the archive is ruled out, sends its last
+  page, fails for good, uses up a page's attempts, breaks the order, repeats a cursor or reaches the
+  limit of idle pages, or when its task is canceled. Which failures are for good is only tested. So
+  is that only an interrupt, or being ruled out, cancels a task.
 
 **Retries:**
 - Each attempt at a page follows a check that its archive isn't ruled out, and there are no more

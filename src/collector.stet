@@ -4,7 +4,7 @@ import io
 import printf
 import tasks
 import ./archives { Archive, Cursor, Page }
-import ./sales { Sale }
+import ./sales { Sale, SaleId }
 import ./search { Search }
 import ./shortlist { Count, is_one_lot }
 
@@ -103,8 +103,15 @@ fn read_archive(archive: Archive, position: Size, job: Job) -> Ending {
   }
 
   var cursor: Cursor? = none, used_cursors = Set<Text>()
+  var sent = Set<SaleId>(), idle_pages = 0
   loop {
     invariant every used in used_cursors { cursor == used or fetch_page(cursor: used) called }
+    invariant idle_pages == idle_run(pages_taken()) < job.max_idle_pages
+    invariant every id: SaleId {
+      sent.has(id) == any sales in pages_taken() {
+        any sale in sales { sale.id() == id }
+      }
+    }
 
     page = fetch_page(archive, position, job, cursor) catch ending { return ending }
     if not Findings.add_page(position, page.sales, is_last: page.next is none) {
@@ -115,8 +122,29 @@ fn read_archive(archive: Archive, position: Size, job: Job) -> Ending {
 
     next = page.next else return :not_needed
     if not used_cursors.add(next) { return :gave_up("its pages go round in a circle") }
+
+    idle_pages = if remember(edit sent, page.sales) { 0 } else { idle_pages + 1 }
+    if idle_pages == job.max_idle_pages {
+      return :gave_up("sent nothing new in {idle_pages.with_noun("page", "pages")}")
+    }
+
     cursor = next
   }
+}
+
+// Adds a page's sales to those that its archive has sent. Returns true if any of them is new.
+fn remember(edit sent: Set<SaleId>, sales: [Sale]) -> Bool {
+  claim result == any sale in sales { not (old sent).has(sale.id()) }
+  claim every id: SaleId {
+    sent.has(id) == ((old sent).has(id) or any sale in sales { sale.id() == id })
+  }
+
+  var has_new = false
+  for sale in sales {
+    if sent.add(sale.id()) { has_new = true }
+  }
+
+  has_new
 }
 
 // Whether the latest page points to one that was asked for already.

@@ -136,7 +136,7 @@ test "an archive is followed for as many pages as it takes, and no more" {
       page_sizes,
     }
 
-    run = search("-n 250")
+    run = search("-n 250 --idle-pages 251")
     expect run.exit_code == 0 and run.stdout.lines().size == 250
     expect asked_at("north").size == 500
   })
@@ -586,8 +586,9 @@ test "the list is the same however the pages are cut, and whichever archives are
       }
     }
 
+    // A stock may repeat one sale for hundreds of pages, so the limit is above any number of pages.
     wanted = 1 + Sim.below(8)
-    run = search("-n {wanted}")
+    run = search("-n {wanted} --idle-pages {a.size + b.size + c.size + 8}")
     expect run.exit_code == 0
     expect printed(run.stdout) == newest_of_all(stocks, wanted).map(as_printed)
   })

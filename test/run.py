@@ -79,6 +79,8 @@ class Archives(http.server.BaseHTTPRequestHandler):
             self.send_header("Connection", "close")
             self.end_headers()
             self.wfile.write(json.dumps({"sales": [sale(name, 0)]}).encode())
+        elif name == "endless":
+            self.reply(200, json.dumps({"sales": [], "next": str(start + 1)}).encode(), {})
         elif name == "huge":
             self.reply(200, b'{"sales":[]}'.ljust(MAX_PAGE_BYTES + 1), {})
         elif name.startswith("stuck") and start > 0:
@@ -173,6 +175,14 @@ def test_attempts_with_hang_ups():
     assert attempts[1] - attempts[0] >= 0.5 and attempts[2] - attempts[1] >= 1
 
 
+def test_endless_archive():
+    process = start(["endless", "free"], "-n", "2")
+    table, messages = finish(process)
+    assert process.returncode == 1 and len(table.splitlines()) == 2, messages
+    assert messages.startswith("Unfinished: endless: sent nothing new in 100 pages\n"), messages
+    assert len(asked_at["endless"]) == 100
+
+
 def test_interrupt():
     process = start(["stuck"], "-n", "150", "--timeout", "60s")
     wait_for(lambda: len(asked_at.get("stuck", [])) == 2)
@@ -254,6 +264,7 @@ threading.Thread(target=server.serve_forever, daemon=True).start()
 test_delay()
 test_delay_with_broken_body()
 test_attempts_with_hang_ups()
+test_endless_archive()
 test_interrupt()
 test_interrupt_after_large_pages()
 test_https_page_with_no_length()
