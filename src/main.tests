@@ -402,6 +402,27 @@ test "a delay is honored even if a proxy adds one of its own" {
   })
 }
 
+test "a delay is honored in any of its forms, and one that can't be read counts as 60 s" {
+  scene(() => {
+    (retry_after, pause) = each(
+      ("3s", 3s),
+      ("Wed, 06 Jan 2027 10:00:03 UTC", 3s),
+      ("Wed, 06 Jan 2027 10:00:03 +0000", 3s),
+      ("soon", 60s),
+      ("-1", 60s),
+      ("", 500ms),
+    )
+    busy = FakeResponse {
+      status: 429,
+      headers: [("date", "Wed, 06 Jan 2027 10:00:00 GMT"), ("retry-after", retry_after)],
+    }
+
+    add_archive("busy", [9], replies: [(0, busy)])
+    expect search("").exit_code == 0
+    expect pauses("busy") == [pause]
+  })
+}
+
 test "however many archives are waiting, the next one isn't held up" {
   scene(() => {
     for number in 0..40 {
