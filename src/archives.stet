@@ -69,11 +69,15 @@ spec fn keeps_delay(reply: Reply, outcome: web.SendResult, now: Moment) -> Bool 
         now
       }
 
-      // None is cut short, and one that stands alone isn't stretched either.
-      values = response.headers.all("retry-after")
-      every value in values {
-        if time.parse_retry_after(value, sent_at, limit: forever) is some(asked) {
-          reply is :passing(_, delay) and delay >= asked and (values.size > 1 or delay == asked)
+      // These are all the lines, whatever bytes they hold.
+      lines = response.headers.raw().filter(((name, _)) => name.equals_no_case_ascii("retry-after"))
+      every (_, value) in lines {
+        // Only a blank one may be passed over. None is cut short, and one that stands alone isn't
+        // stretched either.
+        asked = time.parse_retry_after(value, sent_at, limit: forever) else delay_in(value, sent_at)
+        if asked is not none or not value.trim().is_empty() {
+          due = asked else 60s
+          reply is :passing(_, delay) and delay >= due and (lines.size > 1 or delay == due)
         }
       }
     }
@@ -173,11 +177,12 @@ fn requested_delay(response: web.Response, now: Moment) -> Duration? {
 }
 
 // Reads one Retry-After line, which may be several that were joined by commas.
-fn delay_in(value: Str, sent_at: Moment) -> Duration? {
+fn delay_in(value: [u8], sent_at: Moment) -> Duration? {
   if time.parse_retry_after(value, sent_at, limit: forever) is some(delay) { return delay }
 
   // A date may have a comma of its own, so each part is also tried with the one before it.
-  parts = value.split(',').list()
+  text = value.utf8_lossy()
+  parts = text.split(',').list()
   var pieces = List<Text>()
   for at, part in parts {
     pieces.push(part)
