@@ -5,9 +5,9 @@
   archive gives it, so it comes first, where the appraiser will see it, and takes up a place.
 - **Is any retry delay too long to wait for?** The spec says that delays are honored, so none is.
   The appraiser is told of the wait, and can interrupt it.
-- **What if an archive asks for a delay that can't be read?** That's a Retry-After such as "30s", a
-  date that isn't in GMT, or a reply whose headers are cut off or invalid. It's asked again after
-  the usual pause, which may be too soon. It could be given up on instead, and its sales lost.
+- **Should a Retry-After line that can only be read in part count as at least 60 s?** The ticket
+  gives 60 s to a line in which no delay can be read. So "soon, 3" counts as 3 s, and "soon, 0" gets
+  just the usual pause, though the same values on two lines count as 60 s.
 - **Should a Retry-After that comes with a page delay the next page?** The spec only speaks of
   retries, so with status 200 it's ignored.
 - **Is 5 s long enough to stop in?** If taking in the pages that have already come takes longer, an
@@ -21,7 +21,7 @@
    limit of idle pages counts as failing.
 4. An archive isn't asked again, or waited for, once the dates show that it can't.
 5. An archive that asks for a delay isn't asked again before the delay is over, and it doesn't hold
-   up the others.
+   up the others. A Retry-After that can't be read is never treated as no delay.
 6. If an archive keeps failing, or I interrupt, I still get what was found, and I'm told of every
    archive that might have had something better. That includes one given up on for idle pages.
 7. No archive is asked for another page after the limit of idle pages in a row, and none is given up
@@ -29,8 +29,8 @@
 
 ## Other rules
 - A timeout, a failed connection, a page that broke off, a 408, 425, 429 or 5xx, and any refusal
-  with a Retry-After are retried. Any other status, including a redirect, ends that archive at once,
-  and so does a certificate that isn't trusted or a page that breaks the interface.
+  with a Retry-After that isn't blank are retried. Any other status, including a redirect, ends that
+  archive at once, and so does a certificate that isn't trusted or a page that breaks the interface.
 - A page that has no length and isn't whole JSON counts as one that broke off.
 - A 4xx or 5xx is judged by its status and headers, even if its body is broken. Any other refusal
   whose body broke off ends that archive, since the HTTP client then can't say if it had a
@@ -38,7 +38,9 @@
 - Each attempt is one request, on a connection of its own.
 - A reply that asks for a delay uses up an attempt, like any other failure.
 - A Retry-After date is measured from the reply's Date header, or by our own clock if it has none
-  that can be read. Of several delays, the longest counts.
+  that can be read. That header may end in UTC or +0000 too.
+- The HTTP client turns control bytes into spaces, so a Retry-After that has nothing else is blank.
+- GMT and UTC may be written in any case, but the `s` after seconds has to be a small letter.
 - A page is used whole or not at all. An archive's earlier pages are kept when it fails.
 - An archive that failed isn't reported as unfinished if its dates show that it couldn't have
   improved the final list. One whose sales were out of order always is.

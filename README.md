@@ -47,7 +47,12 @@ a wrong command line, and 3 if output was lost. After an interrupt it ends by th
 Adding `&cursor=c2` gets the next page. On the last, `next` is null or left out. A page may have any
 number of sales, even none, in up to 16 MiB, and may be sent with gzip. Every field of a sale is
 required, and a price has at most two decimal places. To ask for a delay, an archive refuses with a
-`Retry-After` header, in seconds or as an HTTP date, which is in GMT.
+`Retry-After` header. That holds seconds, as in `3` or `3s`, or an HTTP date, which may end in `UTC`
+or `+0000` in place of `GMT`. A line in which no delay can be read counts as 60 s, and a blank one
+asks for nothing. Of several delays, the longest counts.
+
+Those 60 s are a guess, and a reply whose headers can't be read is only a failed connection, which
+gets the usual pause. In both cases the archive may be asked again sooner than it wanted.
 
 ## What's proved, and what's tested
 ### Proved
@@ -79,8 +84,9 @@ required, and a price has at most two decimal places. To ask for a delay, an arc
 - Each attempt at a page follows a check that its archive isn't ruled out, and there are no more
   attempts than the limit. The HTTP client is set not to retry or to reuse a connection, and nothing
   else uses the network. That an attempt is then just one request is only tested.
-- Each Retry-After of a refusal that can be read is taken in full. A date in it is measured from the
-  reply's Date, or else from when the reply is read. Parsing those headers is only tested, as are
+- Each Retry-After line of a refusal is taken in full, or as 60 s if it isn't blank and no delay is
+  read in it. A date in it is measured from the reply's Date, or else from when the reply is read.
+  Parsing those headers is only tested, including the forms with `s`, `UTC` and `+0000`. So are
   splitting several that share a line, and that the client hands them over when the body is broken.
 - Each retry follows a wait for at least that delay, and for no more than 8 s unless the delay is
   longer. That the pause doubles, and that a wait really takes so long, are only tested.

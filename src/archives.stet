@@ -7,6 +7,9 @@ import ./sales { Sale }
 
 const max_page_bytes = 16 << 20
 
+// A guess at what an archive means by a Retry-After that can't be read.
+const unreadable_delay = 60s
+
 pub type Archive { pub readonly name: Text, api: web.Client }
   // The client doesn't retry, since each new attempt has to be checked against the dates seen.
   claim @api.retry is none
@@ -64,19 +67,17 @@ spec fn keeps_delay(reply: Reply, outcome: web.SendResult, now: Moment) -> Bool 
   match outcome {
     :response(response) if response.status != 200 => {
       sent_at = if response.header("date") is some(date) {
-        time.parse_http(date, now) else now
+        time.parse_http(date, now) else parse_utc_date(date, now) else now
       } else {
         now
       }
 
       // These are all the lines, whatever bytes they hold.
       lines = response.headers.raw().filter(((name, _)) => name.equals_no_case_ascii("retry-after"))
+
+      // None is cut short, and one that stands alone isn't stretched either.
       every (_, value) in lines {
-        // Only a blank one may be passed over. None is cut short, and one that stands alone isn't
-        // stretched either.
-        asked = time.parse_retry_after(value, sent_at, limit: forever) else delay_in(value, sent_at)
-        if asked is not none or not value.trim().is_empty() {
-          due = asked else 60s
+        if delay_due(value, sent_at) is some(due) {
           reply is :passing(_, delay) and delay >= due and (lines.size > 1 or delay == due)
         }
       }
@@ -86,6 +87,13 @@ spec fn keeps_delay(reply: Reply, outcome: web.SendResult, now: Moment) -> Bool 
     :truncated(status, _) | :too_large(status, _) if status != 200 => reply is :lasting(_)
     else => true
   }
+}
+
+// What a Retry-After line counts as. Only a blank one may be passed over.
+spec fn delay_due(value: [u8], sent_at: Moment) -> Duration? {
+  if time.parse_retry_after(value, sent_at, limit: forever) is some(delay) { return delay }
+  if delay_in(value, sent_at) is some(delay) { return delay }
+  if value.trim().is_empty() { none } else { 60s }
 }
 
 fn read_reply(outcome: web.SendResult) -> Reply {
@@ -166,14 +174,26 @@ fn refusal(response: web.Response, now: Moment) -> Reply {
 fn requested_delay(response: web.Response, now: Moment) -> Duration? {
   // A date in Retry-After is by the archive's clock, which ours may be ahead of.
   archive_now = if response.header("date") is some(date) {
-    time.parse_http(date, now)
+    time.parse_http(date, now) else parse_utc_date(date, now)
   } else {
     none
   }
 
-  response.headers.all("retry-after")
-    .filter_map(value => delay_in(value, archive_now else now))
-    .max()
+  // `headers.all` would leave out a line that isn't UTF-8.
+  lines = response.headers.raw().filter(((name, _)) => name.equals_no_case_ascii("retry-after"))
+  sent_at = archive_now else now
+  var delays = List<Duration>()
+  for at, (_, value) in lines {
+    invariant delays == lines[..at].filter_map(line => delay_due(line.1, sent_at))
+
+    if delay_in(value, sent_at) is some(delay) {
+      delays.push(delay)
+    } else if not value.trim().is_empty() {
+      delays.push(unreadable_delay)
+    }
+  }
+
+  delays.max()
 }
 
 // Reads one Retry-After line, which may be several that were joined by commas.
@@ -189,5 +209,22 @@ fn delay_in(value: [u8], sent_at: Moment) -> Duration? {
     if at > 0 { pieces.push("{parts[at - 1]},{part}") }
   }
 
-  pieces.filter_map(piece => time.parse_retry_after(piece.trim(), sent_at, limit: forever)).max()
+  pieces.filter_map(piece => parse_delay(piece.trim(), sent_at)).max()
+}
+
+// Reads seconds, which may be followed by an s, or a date.
+fn parse_delay(text: Str, sent_at: Moment) -> Duration? {
+  if text.strip_suffix("s") is some(seconds) {
+    return time.parse_retry_after(seconds, sent_at: none, limit: forever)
+  }
+
+  time.parse_retry_after(with_gmt(text), sent_at, limit: forever)
+}
+
+fn parse_utc_date(text: Str, now: Moment) -> Moment? { time.parse_http(with_gmt(text), now) }
+
+// HTTP only allows GMT at the end of a date, but some archives write UTC or +0000.
+fn with_gmt(text: Str) -> Text {
+  (rest, some(zone)) = text.cut_last(' ') else return text
+  if zone.equals_no_case_ascii("UTC") or zone == "+0000" { "{rest} GMT" } else { text }
 }

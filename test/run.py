@@ -67,6 +67,8 @@ class Archives(http.server.BaseHTTPRequestHandler):
         elif name in BROKEN_REFUSALS and len(asked_at[name]) == 1:
             status, headers, body = BROKEN_REFUSALS[name]
             self.reply(status, body, {"Retry-After": "2", **headers})
+        elif name == "garbled":
+            self.reply(429, b"", {"Retry-After": "bientôt"})  # Python sends this as Latin-1.
         elif name == "ailing" and start > 0:
             # It hangs up on every other request, after a reply that left the connection open.
             if len(asked_at[name]) % 2 == 0:
@@ -167,6 +169,14 @@ def test_delay_with_broken_body():
     assert process.returncode == 1, messages
 
 
+def test_delay_that_is_not_utf8():
+    process = start(["garbled"])
+    first_line = process.stderr.readline()
+    process.send_signal(signal.SIGINT)
+    finish(process)
+    assert first_line == "Retrying garbled in 60s: responded with status 429\n", first_line
+
+
 def test_attempts_with_hang_ups():
     process = start(["ailing"], "-n", "150", "--attempts", "3")
     _, messages = finish(process)
@@ -263,6 +273,7 @@ server = Server(("127.0.0.1", int(os.environ["PORT"])), Archives)
 threading.Thread(target=server.serve_forever, daemon=True).start()
 test_delay()
 test_delay_with_broken_body()
+test_delay_that_is_not_utf8()
 test_attempts_with_hang_ups()
 test_endless_archive()
 test_interrupt()
