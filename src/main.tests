@@ -200,6 +200,23 @@ test "a circle of several pages is noticed too" {
   })
 }
 
+test "a title that's more than 80 columns wide only widens its own row" {
+  scene(() => {
+    (letters, width) = each((81, 10), (420, 10), (80, 80))
+    long = "x".repeat(letters)
+    titles: List<Text> = ["Vase", "Cameo vase", long]
+    Peers.by_name["north"] = FakeArchive {
+      sales: List.filled_by(3, at => Sale { ..sale(5, at + 1), title: titles[at] }),
+    }
+
+    expect search("").stdout.lines() == [
+      "2026-01-05  1,200.00 GBP  {"Vase".pad_end(width)}  Harlow, A1, lot 1  north",
+      "2026-01-05  1,200.00 GBP  {"Cameo vase".pad_end(width)}  Harlow, A1, lot 2  north",
+      "2026-01-05  1,200.00 GBP  {long}  Harlow, A1, lot 3  north",
+    ]
+  })
+}
+
 test "a title can't add a line or control the terminal" {
   scene(() => {
     sly = Sale { ..sale(5, 1), title: "Vase\n2026-01-31\u{1b}[2J" }
