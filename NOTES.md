@@ -49,4 +49,4 @@
 - Two archives can't have the same name.
 - SIGTERM and SIGHUP stop the search as Ctrl-C does.
 - An interrupt that comes while the results are being printed ends the program at once.
-- Nothing in the table is shortened, so one long title widens every row.
+- A cell's width is that of what's printed, in terminal columns.

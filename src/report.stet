@@ -1,12 +1,12 @@
 // What the appraiser reads. Text from an archive can't add a line or reach the terminal's controls.
 import printf
-import unicode
 import ./archives { Archive }
 import ./collector { Collection }
+import ./columns
 
 pub fn sales_table(found: Collection, archives: [Archive]) -> Text {
   // Each sale on the list gets a row.
-  claim before unicode.format_table(rows, _) { rows.size == found.search.shortlist.listings().size }
+  claim before columns.format(rows, _) { rows.size == found.search.shortlist.listings().size }
 
   var rows: List<List<Text>> = []
   for listing in found.search.shortlist.to_list() {
@@ -20,7 +20,7 @@ pub fn sales_table(found: Collection, archives: [Archive]) -> Text {
     ])
   }
 
-  unicode.format_table(rows, [:left, :right])
+  columns.format(rows, [:left, :right, :left, :left, :left])
 }
 
 // A line for each archive that was left unfinished, and then one that sums up.

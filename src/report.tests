@@ -1,3 +1,4 @@
+import unicode
 import ./sales { Sale }
 import ./samples { sale }
 import ./search { Search }
