@@ -1,24 +1,16 @@
 # Notes
 
 ## Open questions
-- **Should a sale that's dated in the future be refused?** The spec doesn't say. It's taken as the
-  archive gives it, so it comes first, where the appraiser will see it, and takes up a place.
-- **Is any retry delay too long to wait for?** The spec says that delays are honored, so none is.
-  The appraiser is told of the wait, and can interrupt it.
 - **Should a Retry-After line that can only be read in part count as at least 60 s?** The ticket
   gives 60 s to a line in which no delay can be read. So "soon, 3" counts as 3 s, and "soon, 0" gets
   just the usual pause, though the same values on two lines count as 60 s.
-- **Should a Retry-After that comes with a page delay the next page?** The spec only speaks of
-  retries, so with status 200 it's ignored.
-- **Is 5 s long enough to stop in?** If taking in the pages that have already come takes longer, an
-  interrupt ends the program with nothing printed. That takes a list of millions of sales.
 
 ## Rules that must always hold
 1. I get the newest sales that the archives have, newest first, and as many as I asked for if there
    are that many.
 2. No sale is listed twice, even if several archives have it.
-3. An archive is never dropped while it could still improve my results, unless it fails. Reaching the
-   limit of idle pages counts as failing.
+3. An archive is never dropped while it could still improve my results, unless it fails. Reaching
+   the limit of idle pages counts as failing.
 4. An archive isn't asked again, or waited for, once the dates show that it can't.
 5. An archive that asks for a delay isn't asked again before the delay is over, and it doesn't hold
    up the others. A Retry-After that can't be read is never treated as no delay.
@@ -37,10 +29,13 @@
   Retry-After.
 - Each attempt is one request, on a connection of its own.
 - A reply that asks for a delay uses up an attempt, like any other failure.
+- No delay is too long to wait for. The appraiser is told of the wait, and can interrupt it.
+- A Retry-After that comes with status 200 is ignored.
 - A Retry-After date is measured from the reply's Date header, or by our own clock if it has none
   that can be read. That header may end in UTC or +0000 too.
 - The HTTP client turns control bytes into spaces, so a Retry-After that has nothing else is blank.
 - GMT and UTC may be written in any case, but the `s` after seconds has to be a small letter.
+- A sale that's dated in the future is taken as the archive gives it, so it comes first.
 - A page is used whole or not at all. An archive's earlier pages are kept when it fails.
 - An archive that failed isn't reported as unfinished if its dates show that it couldn't have
   improved the final list. One whose sales were out of order always is.
@@ -48,5 +43,7 @@
   reaches the limit of idle pages.
 - Two archives can't have the same name.
 - SIGTERM and SIGHUP stop the search as Ctrl-C does.
+- After an interrupt, the search has 5 s to stop in. If taking in the pages that have already come
+  takes longer, which needs a list of millions of sales, the program ends with nothing printed.
 - An interrupt that comes while the results are being printed ends the program at once.
 - A cell's width is that of what's printed, in terminal columns.

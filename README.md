@@ -33,8 +33,8 @@ It prints the sales to standard output, and the rest to standard error:
   A new sale starts the count again, even if it gets no place on the list. A failed attempt doesn't.
 - **Stopping early.** If an archive keeps failing, or you press Ctrl-C, it prints what it has, and
   an `Unfinished:` line for each archive that might have had something better.
-- **Wide cells.** Nothing is shortened. A cell of more than 80 columns doesn't count toward the width
-  of its column, and pushes the rest of its own row to the right.
+- **Wide cells.** Nothing is shortened. A cell of more than 80 columns doesn't count toward the
+  width of its column, and pushes the rest of its own row to the right.
 
 It exits with 0 if the list is final, even if it's short, 1 if an archive was left unfinished, 2 for
 a wrong command line, and 3 if output was lost. After an interrupt it ends by that signal.
