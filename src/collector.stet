@@ -105,6 +105,7 @@ fn read_archive(archive: Archive, position: Size, job: Job) -> Ending {
   var cursor: Cursor? = none, used_cursors = Set<Text>()
   var sent = Set<SaleId>(), idle_pages = 0
   loop {
+    invariant fetch_page.calls.size == Findings.add_page.calls.size
     invariant every used in used_cursors { cursor == used or fetch_page(cursor: used) called }
     invariant idle_pages == idle_run(pages_taken()) < job.max_idle_pages
     invariant every id: SaleId {
