@@ -1,13 +1,14 @@
 # Notes
 
 ## Open questions
-- **Should a Retry-After line that can only be read in part count as at least 60 s?** The ticket
-  gives 60 s to a line in which no delay can be read. So "soon, 3" counts as 3 s, and "soon, 0" gets
-  just the usual pause, though the same values on two lines count as 60 s.
+- **Should an unsold lot change the summary when none of the four options is given?** The ticket
+  gives the words "that qualifies" only to a search with one of them. So the summary still says "No
+  archive has a newer one.", even below a `Left out (unsold)` line for a newer lot.
 
 ## Rules that must always hold
-1. I get the newest sales that the archives have, newest first, and as many as I asked for if there
-   are that many.
+1. I get the newest sales that qualify, newest first, as many as I asked for if there are that many,
+   and none that doesn't. A sale qualifies if it's in the window, and isn't struck, unsold or left
+   out by `--without`.
 2. No sale is listed twice, even if several archives have it.
 3. An archive is never dropped while it could still improve my results, unless it fails. Reaching
    the limit of idle pages counts as failing.
@@ -17,7 +18,9 @@
 6. If an archive keeps failing, or I interrupt, I still get what was found, and I'm told of every
    archive that might have had something better. That includes one given up on for idle pages.
 7. No archive is asked for another page after the limit of idle pages in a row, and none is given up
-   on for idle pages before that.
+   on for idle pages before that. A sale that doesn't qualify still keeps its page from being idle.
+8. No sale in the window is passed over for an older one without my being told.
+9. When a search finishes, its list and its record don't depend on which archive answers first.
 
 ## Other rules
 - A timeout, a failed connection, a page that broke off, a 408, 425, 429 or 5xx, and any refusal
@@ -30,15 +33,18 @@
 - Each attempt is one request, on a connection of its own.
 - A reply that asks for a delay uses up an attempt, like any other failure.
 - No delay is too long to wait for. The appraiser is told of the wait, and can interrupt it.
+- What can be read of a Retry-After line counts, so "soon, 3" is 3 s, and "soon, 0" adds no delay.
 - A Retry-After that comes with status 200 is ignored.
 - A Retry-After date is measured from the reply's Date header, or by our own clock if it has none
   that can be read. That header may end in UTC or +0000 too.
 - The HTTP client turns control bytes into spaces, so a Retry-After that has nothing else is blank.
 - GMT and UTC may be written in any case, but the `s` after seconds has to be a small letter.
-- A sale that's dated in the future is taken as the archive gives it, so it comes first.
+- A sale that's dated in the future is taken as the archive gives it, so it comes first, unless
+  it's after `--as-of`.
 - A page is used whole or not at all. An archive's earlier pages are kept when it fails.
 - An archive that failed isn't reported as unfinished if its dates show that it couldn't have
-  improved the final list. One whose sales were out of order always is.
+  improved the final list. One whose sales were out of order is, unless the list is full of sales
+  from the `--as-of` day that it couldn't pass.
 - An archive that repeats a cursor is given up on. That's the reason given even if the same page
   reaches the limit of idle pages.
 - Two archives can't have the same name.
@@ -47,3 +53,10 @@
   takes longer, which needs a list of millions of sales, the program ends with nothing printed.
 - An interrupt that comes while the results are being printed ends the program at once.
 - A cell's width is that of what's printed, in terminal columns.
+- A price of 0 is a price. An unsold lot's currency may be missing, null or blank.
+- A `--strike` is compared with what's printed, so it has U+FFFD where the table does, and strikes
+  every sale that prints the same. Spaces alone after its date are a wrong command line.
+- In a word, an accent or a vowel sign belongs to the letter before it, whether the two are written
+  as one character or not. Signs such as ² and ½ aren't digits.
+- Case is ignored by Unicode's default rules, so ß matches SS, but Turkish ı doesn't match I.
+- A `Left out` line replaces control characters as the table does, even in the words that I typed.
