@@ -4,6 +4,7 @@ import io
 import printf
 import tasks
 import ./archives { Archive, Cursor, Page }
+import ./criteria { Criteria }
 import ./sales { Sale, SaleId }
 import ./search { Search }
 import ./shortlist { Count, is_one_lot }
@@ -13,7 +14,13 @@ const first_pause = 500ms
 const longest_pause = 8s
 
 // `max_attempts` is for each page, and `max_idle_pages` is for those that come in a row.
-pub data Job { query: Text, wanted: Count, max_attempts: Count, max_idle_pages: Count }
+pub data Job {
+  query: Text,
+  criteria: Criteria,
+  wanted: Count,
+  max_attempts: Count,
+  max_idle_pages: Count,
+}
 
 // Why an archive's task ended. It may be canceled because it's no longer needed.
 pub type Ending = not_needed | gave_up(reason: Text) | canceled
@@ -33,13 +40,13 @@ pub fn collect(archives: [Archive], job: Job) -> Collection {
     position < archives.size and identical(archive, archives[position]) and asked_for == job
   }
 
-  claim before Search.new(wanted, archive_count) {
-    wanted == job.wanted and archive_count == archives.size
+  claim before Search.new(wanted, archive_count, criteria) {
+    wanted == job.wanted and archive_count == archives.size and criteria == job.criteria
   }
 
   claim last Search.snapshot returned found and identical(result.search, found)
 
-  with Findings = Search.new(job.wanted, archives.size) {
+  with Findings = Search.new(job.wanted, archives.size, job.criteria) {
     endings = tasks.map_index(archives.size, position => {
       read_while_needed(archives[position], position, job)
     })

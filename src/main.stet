@@ -3,8 +3,10 @@ import client
 import io
 import settings
 import sockets
+import time
 import ./archives { Archive }
 import ./collector
+import ./criteria { Criteria, Window }
 import ./report
 import ./sales { Name }
 import ./shortlist { Count }
@@ -14,10 +16,14 @@ data Options {
   query: Name,              // what to search for
   archives: Addresses,      // an archive to search. Ties go to the one that's named first
   count: Count = 10,        // how many sales to find
+  as_of: time.Date?,        // leave out sales after this day, written as YYYY-MM-DD
+  since: time.Date?,        // leave out sales before this day
   timeout: Timeout = 10s,   // how long to wait for each reply
   attempts: Count = 5,      // how many times to ask for a page before giving up on its archive
   idle_pages: Count = 100,  // how many pages in a row may have nothing new before giving up
 }
+  where if since is some(first) and as_of is some(last) { first <= last } else { true },
+    "--since is later than --as-of"
 
 Options is cli.Cli {
   query as "SEARCH", archives as "-a --archive NAME=URL", count as "-n --count"
@@ -85,6 +91,8 @@ fn main() -> u8 {
   claim before collector.collect(archives, job) {
     last cli.read<Options> returned options
       and job.query == options.query
+      and job.criteria.window.since == options.since
+      and job.criteria.window.as_of == options.as_of
       and job.wanted == options.count
       and job.max_attempts == options.attempts
       and job.max_idle_pages == options.idle_pages
@@ -95,6 +103,7 @@ fn main() -> u8 {
   archives = named_archives(options) catch e { return cli.report(e) }
   job = collector.Job {
     query: options.query,
+    criteria: Criteria { window: Window { since: options.since, as_of: options.as_of } },
     wanted: options.count,
     max_attempts: options.attempts,
     max_idle_pages: options.idle_pages,

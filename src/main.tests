@@ -389,6 +389,88 @@ test "an archive is asked until its idle pages in a row reach the limit, and no 
   })
 }
 
+// ## Choosing which sales count
+
+// A sale of Harlow, Glass.
+fn glass(lot: Int, date: Str, title: Str) -> Sale {
+  day = time.Date.parse(date) else panic("not a date")
+  Sale { ..sale(1, lot), date: day, auction: "Glass", title }
+}
+
+// Adds the ticket's archive a, which has three sales to a page and ignores `until`.
+fn add_glass_archive(delay_ms: Int = 0, replies: [(Int, FakeResponse)] = []) {
+  sales: List<Sale> = [
+    glass(1, "2026-09-01", "Cameo vase"),
+    glass(2, "2026-06-30", "Vase, AFTER Gallé"),
+    glass(3, "2026-06-30", "Afternoon vase"),
+    glass(4, "2026-05-01", "Cameo vase"),
+    glass(5, "2026-04-01", "Cameo vase"),
+    glass(6, "2026-03-01", "Cameo vase"),
+    glass(7, "2026-02-01", "After Daum"),
+  ]
+  Peers.by_name["a"] = FakeArchive {
+    sales,
+    page_sizes: [3, 3],
+    delay_ms,
+    replies: Map.of(replies, each => each),
+  }
+}
+
+// Each printed sale, as its lot and archive.
+fn lots(table: Str) -> List<Text> { printed(table).map(sale => copy sale[11..]) }
+
+test "only sales in the window take places, and both of its ends count" {
+  scene(() => {
+    add_archive("north", [9, 8, 7, 6, 5, 4])
+    expect days(search("--as-of 2026-01-06").stdout) == [6, 5, 4]
+    expect days(search("--since 2026-01-08").stdout) == [9, 8]
+    expect days(search("--since 2026-01-07 --as-of 2026-01-07").stdout) == [7]
+    expect days(search("-n 2 --since 2026-01-05 --as-of 2026-01-08").stdout) == [8, 7]
+  })
+}
+
+test "with an option that chooses sales, the summary speaks of those that qualify" {
+  scene(() => {
+    add_archive("north", [9, 8])
+    option = each("--as-of 2026-01-09", "--since 2026-01-01")
+    expect search("-n 2 {option}").stderr
+      == "Found 2 of 2 comparables. No archive has a newer one that qualifies.\n"
+    expect search("-n 3 {option}").stderr
+      == "Found 2 of 3 comparables. The archives have no more that qualify.\n"
+  })
+}
+
+test "a page of sales that are too late isn't idle" {
+  scene(() => {
+    add_glass_archive()
+    run = search("--as-of 2026-02-01 --idle-pages 1")
+    expect run.exit_code == 0 and lots(run.stdout) == ["7 a"]
+    expect run.stderr == "Found 1 of 10 comparables. The archives have no more that qualify.\n"
+  })
+}
+
+test "sales outside the window still have to be in order" {
+  scene(() => {
+    add_archive("jumbled", [8, 9, 3])
+    run = search("--as-of 2026-01-05")
+    expect run.exit_code == 1 and run.stdout == ""
+    expect run.stderr.lines()[0] == "Unfinished: jumbled: sent sales that aren't newest first"
+  })
+}
+
+test "a wrong choice of sales is refused, by the name of its option" {
+  scene(() => {
+    (options, name) = each(
+      ("--as-of 2026-02-30", "--as-of"),
+      ("--as-of 2026-6-1", "--as-of"),
+      ("--since 2026-02-29", "--since"),
+      ("--since 2026-06-02 --as-of 2026-06-01", "--since"),
+    )
+    run = run_command("vase -a x=http://x.example {options}")
+    expect run.exit_code == 2 and run.stdout == "" and run.stderr.contains(name)
+  })
+}
+
 // ## Retries
 
 fn busy_for(seconds: Int) -> FakeResponse {

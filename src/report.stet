@@ -35,17 +35,19 @@ pub fn summary(found: Collection, archives: [Archive]) -> Text {
 
   list = found.search.shortlist
   count = "Found {list.size()} of {list.wanted.with_noun("comparable", "comparables")}."
-  lines.push(
-    if not unfinished.is_empty() {
-      "{count} The list may be missing sales."
-    } else if list.size() < list.wanted {
-      "{count} The archives have no more."
-    } else {
-      "{count} No archive has a newer one."
-    }
-  )
+  ending =
+    verdict(unfinished.is_empty(), list.size() == list.wanted, found.search.criteria.has_any())
+  lines.push("{count} {ending}")
 
   lines.join("\n") + "\n"
+}
+
+table verdict(is_final: Bool, is_full: Bool, has_criteria: Bool) -> Str {
+  false | _     | _     => "The list may be missing sales."
+  true  | false | false => "The archives have no more."
+  true  | false | true  => "The archives have no more that qualify."
+  true  | true  | false => "No archive has a newer one."
+  true  | true  | true  => "No archive has a newer one that qualifies."
 }
 
 fn unfinished_line(found: Collection, archive: Archive, position: Int) -> Text {

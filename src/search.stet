@@ -1,5 +1,6 @@
 // What's been learned from the archives so far, and which of them are still worth asking.
 import time
+import ./criteria { Criteria }
 import ./sales { Sale }
 import ./shortlist { Count, Listing, Rank, Shortlist, is_one_lot }
 
@@ -23,20 +24,30 @@ pub fn Remainder.may_hold(self, date: time.Date) -> Bool {
 // `remainders` has an item for each archive, in the order of the command line. `taken` is every
 // sale of every page that's been taken in.
 pub type Search {
+  pub readonly criteria: Criteria,
   pub readonly shortlist: Shortlist,
   pub readonly remainders: List<Remainder>,
   taken: ProofOnly<List<Listing>> = proof_only([]),
 }
-  claim every kept in @shortlist.listings() { @taken.has(kept) }
-  claim every listing in @taken { @shortlist.accounts_for(listing) }
-  claim every listing in @taken { @misses_nothing(listing.sale, listing.archive) }
+  claim every kept in @shortlist.listings() { @taken.has(kept) and @criteria.allow(kept.sale) }
+  claim every listing in @taken {
+    if @criteria.allow(listing.sale) { @shortlist.accounts_for(listing) }
+  }
+  claim every listing in @taken {
+    if @criteria.allow(listing.sale) { @misses_nothing(listing.sale, listing.archive) }
+  }
 
-pub fn Search.new(wanted: Count, archive_count: Size) -> Search {
+pub fn Search.new(wanted: Count, archive_count: Size, criteria: Criteria = Criteria {}) -> Search {
+  claim result.criteria == criteria
   claim result.shortlist.wanted == wanted and result.shortlist.listings().is_empty()
   claim result.remainders.size == archive_count and result.taken.is_empty()
   claim every remainder in result.remainders { remainder is :any_date }
 
-  Search { shortlist: Shortlist.new(wanted), remainders: List.filled(archive_count, :any_date) }
+  Search {
+    criteria,
+    shortlist: Shortlist.new(wanted),
+    remainders: List.filled(archive_count, :any_date),
+  }
 }
 
 pub fn Search.could_improve(self, archive: Size) -> Bool {
@@ -100,7 +111,7 @@ pub fn Search.add_page(edit self, archive: Size, sales: [Sale], is_last: Bool) -
   )
   claim @taken
     == if result { old @taken + sales.map(sale => Listing { sale, archive }) } else { old @taken }
-  claim @shortlist.wanted == old @shortlist.wanted
+  claim @shortlist.wanted == old @shortlist.wanted and identical(@criteria, old @criteria)
   claim if not result { @shortlist.listings() == (old @shortlist).listings() }
 
   // Nothing is made up, and nothing is lost except to something better.
@@ -109,7 +120,9 @@ pub fn Search.add_page(edit self, archive: Size, sales: [Sale], is_last: Bool) -
   }
 
   claim if result {
-    every sale in sales { @shortlist.accounts_for(Listing { sale, archive }) }
+    every sale in sales {
+      if @criteria.allow(sale) { @shortlist.accounts_for(Listing { sale, archive }) }
+    }
   }
 
   claim every other: Listing {
@@ -126,7 +139,10 @@ pub fn Search.add_page(edit self, archive: Size, sales: [Sale], is_last: Bool) -
     return false
   }
 
-  for sale in sales { @shortlist.offer(Listing { sale, archive }) }
+  for sale in sales {
+    if @criteria.window.has(sale.date) { @shortlist.offer(Listing { sale, archive }) }
+  }
+
   @taken = proof_only(@taken + sales.map(sale => Listing { sale, archive }))
 
   if is_last {
