@@ -33,8 +33,9 @@ pub fn Archive.new(name: Str, url: Url, timeout: Duration) -> Archive {
   Archive { name, api: web.Client { site: web.site(url), timeout, network } }
 }
 
-// Makes one attempt to get a page. With no cursor, it's the first page.
-pub fn Archive.request_page(self, query: Str, cursor: Cursor?) -> Reply {
+// Makes one attempt to get a page. With no cursor, it's the first page. The archive may
+// skip the sales after `until`, but needn't.
+pub fn Archive.request_page(self, query: Str, cursor: Cursor?, until: time.Date? = none) -> Reply {
   claim web.Http.send.calls.size <= 1
 
   // Without `truncate_body`, a refusal whose body broke off would lose its Retry-After header.
@@ -46,11 +47,9 @@ pub fn Archive.request_page(self, query: Str, cursor: Cursor?) -> Reply {
     and identical(given, outcome)
     and reply == result
 
-  path: Url = if cursor is some(place) {
-    "/sales?q={query}&cursor={place}"
-  } else {
-    "/sales?q={query}"
-  }
+  var path: Url = "/sales?q={query}"
+  if until is some(date) { path = path.add_query_param("until", "{date}") }
+  path = path.add_query_param("cursor", cursor)
 
   request = web.Request {
     headers: [("accept-encoding", "gzip")],

@@ -179,8 +179,11 @@ spec fn idle_run(pages: [[Sale]]) -> Int {
 // Asks for one page until it comes. Fails with the Ending if there's a reason to stop first.
 fn fetch_page(archive: Archive, position: Size, job: Job, cursor: Cursor?) -> Page {
   claim Archive.request_page.calls.size <= job.max_attempts
-  claim before Archive.request_page(asked, query, place) {
-    identical(asked, archive) and query == job.query and place == cursor
+  claim before Archive.request_page(asked, query, place, until) {
+    identical(asked, archive)
+      and query == job.query
+      and place == cursor
+      and until == job.criteria.window.as_of
   }
 
   // A page that comes is returned, and nothing else is.
@@ -201,13 +204,13 @@ fn fetch_page(archive: Archive, position: Size, job: Job, cursor: Cursor?) -> Pa
   }
 
   // Each attempt follows a check of its own that the archive still matters.
-  claim before Archive.request_page(_, _, _) {
+  claim before Archive.request_page(_, _, _, _) {
     last Findings.could_improve(position) returned true
       and Findings.could_improve.calls.size == Archive.request_page.calls.size + 1
   }
 
   // Each retry follows a whole wait of its own, for at least as long as the archive asked.
-  claim before Archive.request_page(_, _, _) {
+  claim before Archive.request_page(_, _, _, _) {
     wait_out.calls.size == Archive.request_page.calls.size
       and if last Archive.request_page returned :passing(_, delay) {
         last wait_out(pause) returned true and pause >= delay
@@ -229,7 +232,7 @@ fn fetch_page(archive: Archive, position: Size, job: Job, cursor: Cursor?) -> Pa
     invariant Archive.request_page.calls.size == attempts < job.max_attempts
 
     attempts += 1
-    match archive.request_page(job.query, cursor) {
+    match archive.request_page(job.query, cursor, until: job.criteria.window.as_of) {
       :page(page) => return page
       :canceled => fail Ending.canceled
       :lasting(reason) => fail Ending.gave_up(reason)

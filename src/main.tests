@@ -26,6 +26,7 @@ data FakeArchive {
   delay_ms: Int = 0,
   replies: Map<Int, FakeResponse> = Map(),
   asked_at: List<Moment> = [],
+  asked_until: List<Text?> = [],
 }
 
 shared type FakeArchives { by_name: Map<Text, FakeArchive> = Map() }
@@ -35,6 +36,7 @@ FakeArchives is Peers {
     expect request.route == ["GET", "sales"] and request.query.get("q") == "blue vase"
     edit archive = @by_name.get(request.peer) else panic("no such archive")
     archive.asked_at.push(request.at)
+    archive.asked_until.push(request.query.get("until"))
     if archive.replies.get(archive.asked_at.size - 1) is some(reply) { return reply }
 
     // A cursor is a page's number and the position of its first sale.
@@ -67,6 +69,10 @@ fn add_archive(name: Str, days: [Int], delay_ms: Int = 0, replies: [(Int, FakeRe
 
 fn asked_at(name: Str) -> List<Moment> {
   (Peers.by_name.get(name) else panic("no such archive")).asked_at
+}
+
+fn asked_until(name: Str) -> List<Text?> {
+  (Peers.by_name.get(name) else panic("no such archive")).asked_until
 }
 
 // ## Running the command
@@ -437,6 +443,48 @@ test "with an option that chooses sales, the summary speaks of those that qualif
       == "Found 2 of 2 comparables. No archive has a newer one that qualifies.\n"
     expect search("-n 3 {option}").stderr
       == "Found 2 of 3 comparables. The archives have no more that qualify.\n"
+  })
+}
+
+test "every request gives the --as-of day, even a retry, and only if there is one" {
+  scene(() => {
+    add_archive("north", [9, 8, 7], replies: [(1, FakeResponse { status: 500 })])
+    expect search("--as-of 2026-01-08").exit_code == 0
+    expect search("--since 2026-01-01").exit_code == 0
+    expect asked_until("north") == ["2026-01-08", "2026-01-08", "2026-01-08", none, none]
+  })
+}
+
+test "an archive is ruled out once its dates are past --since, and not while they're on it" {
+  scene(() => {
+    add_archive("north", [9, 8, 8, 7, 6, 5, 4, 3])
+    (since, requests) = each((9, 1), (8, 2), (7, 3))
+    run = search("--since 2026-01-0{since}")
+    expect run.exit_code == 0 and days(run.stdout) == [9, 8, 8, 7].filter(day => day >= since)
+    expect asked_at("north").size == requests
+  })
+}
+
+test "a list that's full of the --as-of day rules out a later archive, but not an earlier one" {
+  scene(() => {
+    add_archive("earlier", [9, 8, 4], delay_ms: 2000)
+    add_archive("full", [5, 5, 5, 5])
+    add_archive("later", [5], delay_ms: 9000)
+    start = Clock.now()
+    run = search("-n 2 --as-of 2026-01-05")
+    expect 4s <= Clock.now() - start < 5s
+    expect run.exit_code == 0 and lots(run.stdout) == ["200 full", "201 full"]
+    expect asked_at("earlier").size == 2 and asked_at("full").size == 1
+  })
+}
+
+test "an archive that it rules out isn't unfinished, whatever went wrong with it first" {
+  scene(() => {
+    add_archive("full", [5], delay_ms: 1000)
+    add_archive("refusing", [5], replies: [(0, FakeResponse { status: 404 })])
+    add_archive("late", [9, 8, 7], replies: [(1, busy_for(3600))])
+    add_archive("jumbled", [4, 5])
+    expect search("-n 1 --as-of 2026-01-05").exit_code == 0
   })
 }
 

@@ -53,9 +53,10 @@ pub fn Search.new(wanted: Count, archive_count: Size, criteria: Criteria = Crite
 pub fn Search.could_improve(self, archive: Size) -> Bool {
   require archive < @remainders.size
 
-  // Nothing is missed: the list is full, and no sale that's left could pass any that's on it.
+  // Nothing is missed: the list is full, and no sale that's left in the window could pass any
+  // that's on it.
   claim every date: time.Date {
-    if not result and @remainders[archive].may_hold(date) {
+    if not result and @remainders[archive].may_hold(date) and @criteria.window.has(date) {
       @shortlist.listings().size == @shortlist.wanted and every kept in @shortlist.listings() {
         kept.sale.date > date or (kept.sale.date == date and kept.archive <= archive)
       }
@@ -63,16 +64,26 @@ pub fn Search.could_improve(self, archive: Size) -> Bool {
   }
 
   // Nothing is asked in vain: once it has shown a date, another sale on that date would get a
-  // place.
+  // place, and isn't too old. With `--as-of`, a sale on that day would get one too.
   claim if result and @remainders[archive] is not :any_date {
-    @remainders[archive] is :on_or_before(date) and @shortlist.has_room_for(Rank { date, archive })
+    @remainders[archive] is :on_or_before(date)
+      and @shortlist.has_room_for(Rank { date, archive })
+      and not (@criteria.window.since is some(first) and date < first)
   }
 
-  match @remainders[archive] {
-    :any_date => true
-    :on_or_before(date) => @shortlist.has_room_for(Rank { date, archive })
-    :nothing => false
+  claim if result and @criteria.window.as_of is some(date) {
+    @shortlist.has_room_for(Rank { date, archive })
   }
+
+  // This is the newest date that the archive may still have, and that isn't too late.
+  window = @criteria.window
+  date = match @remainders[archive] {
+    :any_date => window.as_of else return true
+    :on_or_before(latest) => min(latest, window.as_of else latest)
+    :nothing => return false
+  }
+
+  window.has(date) and @shortlist.has_room_for(Rank { date, archive })
 }
 
 fn is_in_order(remainder: Remainder, sales: [Sale]) -> Bool {
@@ -176,7 +187,7 @@ pub fn Search.unfinished(self) -> List<Int> {
 
   // A sale that hasn't been sent can only be missed if its archive is named here.
   claim every archive in 0..@remainders.size, unsent: Sale {
-    if @remainders[archive].may_hold(unsent.date) {
+    if @remainders[archive].may_hold(unsent.date) and @criteria.window.has(unsent.date) {
       result.has(archive) or @misses_nothing(unsent, archive)
     }
   }
