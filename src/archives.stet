@@ -3,7 +3,7 @@ import gzip
 import json { Json }
 import time
 import web
-import ./sales { Sale }
+import ./sales { Name, Sale }
 
 const max_page_bytes = 16 << 20
 
@@ -133,7 +133,7 @@ fn read_page(response: web.Response) -> Reply {
   }
 
   page = json.decode<Page>(body) catch e {
-    reason = "sent a page that can't be read: {e}"
+    reason = "sent a page that can't be read: {naming_the_field(e, body)}"
 
     // A reply with no length may have been cut off, unless its JSON is whole.
     may_be_cut_off = response.maybe_truncated and e.cause is :not_json
@@ -141,6 +141,25 @@ fn read_page(response: web.Response) -> Reply {
   }
 
   :page(page)
+}
+
+data Priced is Json { currency: Name }
+
+// The decoder blames the whole sale if its price has no currency. This says what's wrong with that
+// field, as the decoder does for any other.
+fn naming_the_field(error: json.Error, body: [u8]) -> json.Error {
+  if error.reason != "needs a currency" { return error }
+
+  {
+    page = json.parse(body)
+    for sale in page.at("sales").items() {
+      if sale.at("price").has_value() { _ = sale.decode<Priced>() }
+    }
+  } catch e {
+    return if e.cause is :not_json { error } else { e }
+  }
+
+  error
 }
 
 type BodyProblem = too_large | broke_off

@@ -36,6 +36,26 @@ test "a page that breaks the interface isn't worth asking for again" {
   expect reply_to(web.reply(200, body)) is :lasting(_)
 }
 
+test "an unsold lot needs no price and no currency" {
+  price = each(`"price": null, `, "")
+  currency = each(`"currency": "GBP", `, `"currency": null, `, `"currency": "", `, "")
+  body = one_sale.replace(`"price": 1200, "currency": "GBP", `, price + currency)
+  expect reply_to(web.reply(200, body)) is :page(Page { sales: [Sale { price: none, .. }], .. })
+}
+
+test "a sale that has a price still needs a currency, even after an unsold lot" {
+  (currency, problem) = each(
+    ("", "is needed"),
+    (`, "currency": null`, "is null"),
+    (`, "currency": " "`, "can't be blank"),
+  )
+  lot = `"date": "2026-01-05", "house": "Harlow", "auction": "A1", "lot": "7", "title": "Vase"`
+  unsold = "\{{lot}}, \{{lot}, \"price\": null}"
+  body = "\{\"sales\": [{unsold}, \{{lot}, \"price\": 0{currency}}]}"
+  expect reply_to(web.reply(200, body))
+    == :lasting("sent a page that can't be read: \"sales[2].currency\": {problem}")
+}
+
 test "a page that may have been cut off is worth asking for again" {
   body = copy one_sale.bytes[..40]
   response = each(

@@ -14,8 +14,17 @@ pub fn Window.has(self, date: time.Date) -> Bool {
 
 pub data Criteria { window: Window = Window {} }
 
+// Why a sale is left out.
+pub type Reason = unsold
+
+pub fn Criteria.reason_against(self, sale: Sale) -> Reason? {
+  if sale.price is none { :unsold } else { none }
+}
+
 // Whether this copy of a sale qualifies.
-pub spec fn Criteria.allow(self, sale: Sale) -> Bool { @window.has(sale.date) }
+pub spec fn Criteria.allow(self, sale: Sale) -> Bool {
+  @window.has(sale.date) and sale.price is not none
+}
 
 // Whether the appraiser gave any option that chooses among the sales.
 pub fn Criteria.has_any(self) -> Bool { self != Criteria {} }

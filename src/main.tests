@@ -9,7 +9,7 @@ import server/scenarios {
 }
 import ./archives { Page }
 import ./sales { Sale }
-import ./samples { Day, Lot, newest_of_all, sale, stock }
+import ./samples { Day, Lot, newest_of_all, sale, stock, unsold }
 import ./shortlist { Listing }
 
 with scenarios
@@ -409,7 +409,7 @@ fn add_glass_archive(delay_ms: Int = 0, replies: [(Int, FakeResponse)] = []) {
     glass(1, "2026-09-01", "Cameo vase"),
     glass(2, "2026-06-30", "Vase, AFTER Gallé"),
     glass(3, "2026-06-30", "Afternoon vase"),
-    glass(4, "2026-05-01", "Cameo vase"),
+    unsold(glass(4, "2026-05-01", "Cameo vase")),
     glass(5, "2026-04-01", "Cameo vase"),
     glass(6, "2026-03-01", "Cameo vase"),
     glass(7, "2026-02-01", "After Daum"),
@@ -494,6 +494,15 @@ test "a page of sales that are too late isn't idle" {
     run = search("--as-of 2026-02-01 --idle-pages 1")
     expect run.exit_code == 0 and lots(run.stdout) == ["7 a"]
     expect run.stderr == "Found 1 of 10 comparables. The archives have no more that qualify.\n"
+  })
+}
+
+test "an unsold lot takes no place, and its page is used and isn't idle" {
+  scene(() => {
+    free = Sale { ..sale(6, 4), price: 0 }
+    add_pages("x", [[sale(9, 1), unsold(sale(8, 2))], [unsold(sale(7, 3))], [free, sale(5, 5)]])
+    run = search("-n 2 --idle-pages 1")
+    expect run.exit_code == 0 and days(run.stdout) == [9, 6]
   })
 }
 

@@ -11,9 +11,11 @@ pub fn sales_table(found: Collection, archives: [Archive]) -> Text {
   var rows: List<List<Text>> = []
   for listing in found.search.shortlist.to_list() {
     sale = listing.sale
+    (some(price), some(currency)) =
+      (sale.price, sale.currency) else panic("an unsold lot isn't listed")
     rows.push([
       "{sale.date}",
-      "{sale.price.text().with_commas()} {sale.currency}",
+      "{price.text().with_commas()} {currency}",
       sale.title,
       "{sale.house}, {sale.auction}, lot {sale.lot}",
       archives[listing.archive].name,

@@ -68,9 +68,10 @@ test "no cell of over 80 columns moves another row, and any other table is laid 
   var search = Search.new(drawn.size + 1, drawn.size)
   var archives = List<Archive>(), rows = List<List<Text>>()
   for at, fields in drawn {
+    currency = "C{fields.currency.written()}"
     one = Sale {
       ..sale(5, at),
-      currency: "C{fields.currency.written()}",
+      currency,
       title: fields.title.written(),
       house: "H{fields.house.written()}",
     }
@@ -78,7 +79,7 @@ test "no cell of over 80 columns moves another row, and any other table is laid 
     name = fields.archive.written()
     archives.push(Archive.new(name, "https://a.example", 5s))
     expect search.add_page(at, [one], is_last: true)
-    price = "1,200.00 {one.currency}"
+    price = "1,200.00 {currency}"
     rows.push(["2026-01-05", price, one.title, "{one.house}, A1, lot {at}", name])
   }
 

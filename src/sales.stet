@@ -11,9 +11,9 @@ pub data Sale is Json {
   auction: Name,  // A house may hold several auctions in a day, each with its own lot numbers.
   lot: Name,
   title: Text,
-  price: Price,
-  currency: Name,
-}
+  price: Price?,  // This is none if the lot went unsold.
+  currency: Text?,
+} where price is none or (currency is some(name) and not name.is_blank()), "needs a currency"
 
 // What two copies of a sale have in common. Archives word titles and convert prices in their own
 // ways, so those aren't part of it.

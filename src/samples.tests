@@ -20,6 +20,8 @@ pub fn sale(day: Int, lot: Int) -> Sale {
   }
 }
 
+pub fn unsold(sale: Sale) -> Sale { Sale { ..sale, price: none, currency: none } }
+
 // An archive that has these sales, newest first.
 pub fn stock(lots: [(Day, Lot)]) -> List<Sale> {
   lots.sorted_by(((day, _)) => -day).map(((day, lot)) => sale(day, lot))

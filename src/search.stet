@@ -151,7 +151,9 @@ pub fn Search.add_page(edit self, archive: Size, sales: [Sale], is_last: Bool) -
   }
 
   for sale in sales {
-    if @criteria.window.has(sale.date) { @shortlist.offer(Listing { sale, archive }) }
+    if @criteria.window.has(sale.date) and @criteria.reason_against(sale) is none {
+      @shortlist.offer(Listing { sale, archive })
+    }
   }
 
   @taken = proof_only(@taken + sales.map(sale => Listing { sale, archive }))
