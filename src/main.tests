@@ -528,6 +528,94 @@ test "a wrong choice of sales is refused, by the name of its option" {
   })
 }
 
+// ## The record
+
+const lot_4_line = "Left out (unsold): 2026-05-01 Harlow, Glass, lot 4: Cameo vase"
+
+// The lines of the record.
+fn left_out(stderr: Str) -> List<Text> {
+  stderr.lines().filter(line => line.starts_with("Left out")).map(line => copy line)
+}
+
+test "a short list has a line for each left-out sale in the window" {
+  scene(() => {
+    add_glass_archive()
+    (since, count, requests) = each(("2026-04-01", 4, 2), ("2026-03-01", 5, 3))
+    run = search("--since {since}")
+    listed = [1, 2, 3, 5, 6][..count].map(lot => "{lot} a")
+    expect run.exit_code == 0 and lots(run.stdout) == listed and asked_at("a").size == requests
+    expect run.stderr.lines()
+      == [lot_4_line, "Found {count} of 10 comparables. The archives have no more that qualify."]
+  })
+}
+
+test "an unsold lot gets its line without any option, and the summary is as usual" {
+  scene(() => {
+    add_glass_archive()
+    expect search("-n 4").stderr.lines()
+      == [lot_4_line, "Found 4 of 4 comparables. No archive has a newer one."]
+  })
+}
+
+test "on the last sale's day, only what comes before it gets a line, whichever archive is slower" {
+  scene(() => {
+    stocks: List<List<Sale>> = [
+      [unsold(sale(5, 9))],
+      [unsold(sale(5, 3)), unsold(sale(5, 2)), sale(5, 4), unsold(sale(5, 1))],
+      [unsold(sale(6, 7)), unsold(sale(5, 8))],
+    ]
+    for position, sales in stocks {
+      Peers.by_name["a{position}"] = FakeArchive { sales, delay_ms: each(0, 1000) }
+    }
+
+    expect left_out(search("-n 1").stderr) == [(6, 7), (5, 9), (5, 3), (5, 2)].map(
+      ((day, lot)) => "Left out (unsold): 2026-01-0{day} Harlow, A1, lot {lot}: Vase"
+    )
+  })
+}
+
+test "a sale has one line, for its first left-out copy, and none if another copy is listed" {
+  scene(() => {
+    for name in ["a", "b"] {
+      first = Sale { ..unsold(sale(5, 1)), title: "First of {name}" }
+      second = if name == "a" { unsold(sale(4, 2)) } else { sale(4, 2) }
+      sales: List<Sale> = [first, unsold(sale(5, 1)), second]
+      Peers.by_name[name] = FakeArchive { sales, delay_ms: each(0, 1000) }
+    }
+
+    run = search("")
+    expect lots(run.stdout) == ["2 b"]
+    expect left_out(run.stderr) == ["Left out (unsold): 2026-01-05 Harlow, A1, lot 1: First of a"]
+  })
+}
+
+test "after an interrupt, the record covers what was read" {
+  scene(() => {
+    add_glass_archive(replies: [(2, FakeResponse { delay_ms: 9000 })])
+    process = start_command(arguments(""))
+    wait(2s)
+    process.signal(:int)
+    expect process.wait_for_exit(1s) == 130
+    expect process.stderr().lines() == [
+      lot_4_line,
+      "Unfinished: a (read back to 2026-03-01): interrupted",
+      "Found 5 of 10 comparables. The list may be missing sales.",
+    ]
+  })
+}
+
+test "a sale that's left out can't add a line or control the terminal" {
+  scene(() => {
+    sly = "x\n\u{1b}[2J\u{9b}\u{200e}"
+    add_pages("x", [
+      [Sale { ..unsold(sale(5, 1)), house: sly, auction: sly, lot: sly, title: sly }],
+    ])
+    shown = "x\u{fffd}\u{fffd}[2J\u{fffd}"
+    expect search("").stderr.lines()[0]
+      == "Left out (unsold): 2026-01-05 {shown}, {shown}, lot {shown}: {shown}"
+  })
+}
+
 // ## Retries
 
 fn busy_for(seconds: Int) -> FakeResponse {

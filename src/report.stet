@@ -3,6 +3,7 @@ import printf
 import ./archives { Archive }
 import ./collector { Collection }
 import ./columns
+import ./record { Omission }
 
 pub fn sales_table(found: Collection, archives: [Archive]) -> Text {
   // Each sale on the list gets a row.
@@ -17,7 +18,7 @@ pub fn sales_table(found: Collection, archives: [Archive]) -> Text {
       "{sale.date}",
       "{price.text().with_commas()} {currency}",
       sale.title,
-      "{sale.house}, {sale.auction}, lot {sale.lot}",
+      sale.lot_label(),
       archives[listing.archive].name,
     ])
   }
@@ -25,7 +26,8 @@ pub fn sales_table(found: Collection, archives: [Archive]) -> Text {
   columns.format(rows, [:left, :right, :left, :left, :left])
 }
 
-// A line for each archive that was left unfinished, and then one that sums up.
+// A line for each sale that was passed over, one for each archive that was left unfinished, and
+// then one that sums up.
 pub fn summary(found: Collection, archives: [Archive]) -> Text {
   // Each archive that might have had something better gets a line, and no other does.
   claim every position in 0..found.search.remainders.size {
@@ -33,7 +35,8 @@ pub fn summary(found: Collection, archives: [Archive]) -> Text {
   }
 
   unfinished = found.search.unfinished()
-  var lines = unfinished.map(position => unfinished_line(found, archives[position], position))
+  var lines = found.search.passed_over().map(omission => left_out_line(omission))
+  lines.append(unfinished.map(position => unfinished_line(found, archives[position], position)))
 
   list = found.search.shortlist
   count = "Found {list.size()} of {list.wanted.with_noun("comparable", "comparables")}."
@@ -50,6 +53,17 @@ table verdict(is_final: Bool, is_full: Bool, has_criteria: Bool) -> Str {
   true  | false | true  => "The archives have no more that qualify."
   true  | true  | false => "No archive has a newer one."
   true  | true  | true  => "No archive has a newer one that qualifies."
+}
+
+fn left_out_line(omission: Omission) -> Text {
+  reason = match omission.reason {
+    :unsold => "unsold"
+  }
+
+  sale = omission.listing.sale
+  var line = "Left out ({reason}): {sale.date} {sale.lot_label()}: {sale.title}"
+  columns.make_printable(edit line)
+  line
 }
 
 fn unfinished_line(found: Collection, archive: Archive, position: Int) -> Text {

@@ -22,3 +22,5 @@ pub data SaleId { date: time.Date, house: Name, auction: Name, lot: Name }
 pub fn Sale.id(self) -> SaleId {
   SaleId { date: @date, house: @house, auction: @auction, lot: @lot }
 }
+
+pub fn Sale.lot_label(self) -> Text { "{@house}, {@auction}, lot {@lot}" }

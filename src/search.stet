@@ -1,6 +1,7 @@
 // What's been learned from the archives so far, and which of them are still worth asking.
 import time
 import ./criteria { Criteria }
+import ./record { Omission, Record }
 import ./sales { Sale }
 import ./shortlist { Count, Listing, Rank, Shortlist, is_one_lot }
 
@@ -27,6 +28,7 @@ pub type Search {
   pub readonly criteria: Criteria,
   pub readonly shortlist: Shortlist,
   pub readonly remainders: List<Remainder>,
+  record: Record,
   taken: ProofOnly<List<Listing>> = proof_only([]),
 }
   claim every kept in @shortlist.listings() { @taken.has(kept) and @criteria.allow(kept.sale) }
@@ -47,6 +49,7 @@ pub fn Search.new(wanted: Count, archive_count: Size, criteria: Criteria = Crite
     criteria,
     shortlist: Shortlist.new(wanted),
     remainders: List.filled(archive_count, :any_date),
+    record: Record.new(),
   }
 }
 
@@ -151,8 +154,16 @@ pub fn Search.add_page(edit self, archive: Size, sales: [Sale], is_last: Bool) -
   }
 
   for sale in sales {
-    if @criteria.window.has(sale.date) and @criteria.reason_against(sale) is none {
-      @shortlist.offer(Listing { sale, archive })
+    // A sale that has no room now will never come before the list's last, so it needs no record.
+    listing = Listing { sale, archive }
+    if not @criteria.window.has(sale.date) or not @shortlist.has_room_for(listing.rank()) {
+      continue
+    }
+
+    if @criteria.reason_against(sale) is some(reason) {
+      @record.note(Omission { listing, reason, turn: @shortlist.take_turn() })
+    } else {
+      @shortlist.offer(listing)
     }
   }
 
@@ -181,6 +192,9 @@ spec fn Search.misses_nothing(self, sale: Sale, archive: Int) -> Bool {
       kept.sale.date > sale.date or (kept.sale.date == sale.date and kept.archive <= archive)
     })
 }
+
+// The sales that the appraiser is told were left out, in the list's order.
+pub fn Search.passed_over(self) -> List<Omission> { @record.passed_over_by(@shortlist) }
 
 // The archives that might still have a better sale. One that failed isn't among them if the others
 // have since filled the list with sales that it couldn't pass.

@@ -19,12 +19,12 @@ pub data Listing { sale: Sale, archive: Size }
 
 pub fn Listing.rank(self) -> Rank { Rank { date: @sale.date, archive: @archive } }
 
-// Sorts the best listing first. `turn` counts the listings that were added before it.
-data Place { age: (Int, Int, Int), archive: Size, turn: Int }
+// Sorts the best listing first. `turn` counts the listings that were added or left out before it.
+pub data Place { age: (Int, Int, Int), archive: Size, turn: Int }
 
-Place is Ordered
+pub Place is Ordered
 
-fn Listing.place(self, turn: Int) -> Place {
+pub fn Listing.place(self, turn: Int) -> Place {
   date = @sale.date
   Place { age: (-date.year, -date.month, -date.day), archive: @archive, turn }
 }
@@ -91,6 +91,25 @@ pub fn Shortlist.has_room_for(self, rank: Rank) -> Bool {
     == (@listings().size < @wanted or any kept in @listings() { rank.beats(kept.rank()) })
 
   @by_place.size < @wanted or (@by_place.last() is some(worst) and rank.beats(worst.value.rank()))
+}
+
+pub fn Shortlist.has(self, id: SaleId) -> Bool {
+  claim result == any kept in @listings() { kept.sale.id() == id }
+
+  @places.has(id)
+}
+
+// Whether the list is short, or its last sale comes after this place.
+pub fn Shortlist.reaches_past(self, place: Place) -> Bool {
+  @by_place.size < @wanted or (@by_place.last() is some(worst) and place < worst.key)
+}
+
+// Returns the turn of a listing that's left out, which orders it among those that are offered.
+pub fn Shortlist.take_turn(edit self) -> Int {
+  claim @wanted == old @wanted and @listings() == (old self).listings()
+
+  @turns += 1
+  @turns - 1
 }
 
 // Whether the list does right by this listing: it has that sale at least as high, or it's full of
