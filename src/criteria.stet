@@ -1,5 +1,6 @@
 // Which sales the appraiser counts as comparables.
 import time
+import ./columns
 import ./sales { Sale }
 
 // The days that are allowed, including both ends.
@@ -12,18 +13,35 @@ pub fn Window.has(self, date: time.Date) -> Bool {
   (@since else date) <= date <= (@as_of else date)
 }
 
-pub data Criteria { window: Window = Window {} }
+pub type Strike = Text
+  where is_strike(it), "has to be a date, a space, and a house, auction and lot"
+
+fn is_strike(text: Str) -> Bool {
+  (date, some(rest)) = text.cut(' ') else return false
+  time.Date.parse(date) is not none and not rest.is_blank()
+}
+
+// The text that strikes this sale. It's copied from the table, so it's as the table prints it.
+fn strike_for(sale: Sale) -> Text {
+  var text = "{sale.date} {sale.lot_label()}"
+  columns.make_printable(edit text)
+  text
+}
+
+pub data Criteria { window: Window = Window {}, struck: Set<Text> = Set() }
 
 // Why a sale is left out.
-pub type Reason = unsold
+pub type Reason = struck | unsold
 
 pub fn Criteria.reason_against(self, sale: Sale) -> Reason? {
-  if sale.price is none { :unsold } else { none }
+  if not @struck.is_empty() and @struck.has(strike_for(sale)) { return :struck }
+  if sale.price is none { return :unsold }
+  none
 }
 
 // Whether this copy of a sale qualifies.
 pub spec fn Criteria.allow(self, sale: Sale) -> Bool {
-  @window.has(sale.date) and sale.price is not none
+  @window.has(sale.date) and sale.price is not none and not @struck.has(strike_for(sale))
 }
 
 // Whether the appraiser gave any option that chooses among the sales.

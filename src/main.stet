@@ -6,7 +6,7 @@ import sockets
 import time
 import ./archives { Archive }
 import ./collector
-import ./criteria { Criteria, Window }
+import ./criteria { Criteria, Strike, Window }
 import ./report
 import ./sales { Name }
 import ./shortlist { Count }
@@ -18,6 +18,7 @@ data Options {
   count: Count = 10,        // how many sales to find
   as_of: time.Date?,        // leave out sales after this day, written as YYYY-MM-DD
   since: time.Date?,        // leave out sales before this day
+  strike: List<Strike>,     // leave out this sale, as in "2026-11-20 Harlow, Glass, lot 41"
   timeout: Timeout = 10s,   // how long to wait for each reply
   attempts: Count = 5,      // how many times to ask for a page before giving up on its archive
   idle_pages: Count = 100,  // how many pages in a row may have nothing new before giving up
@@ -26,7 +27,10 @@ data Options {
     "--since is later than --as-of"
 
 Options is cli.Cli {
-  query as "SEARCH", archives as "-a --archive NAME=URL", count as "-n --count"
+  query as "SEARCH",
+  archives as "-a --archive NAME=URL",
+  count as "-n --count",
+  strike as "--strike SALE"
 }
 
 type Addresses = List<(Text, cli.Setting)> where it.size > 0, "give at least one"
@@ -93,6 +97,7 @@ fn main() -> u8 {
       and job.query == options.query
       and job.criteria.window.since == options.since
       and job.criteria.window.as_of == options.as_of
+      and job.criteria.struck == Set<Text>.of(options.strike)
       and job.wanted == options.count
       and job.max_attempts == options.attempts
       and job.max_idle_pages == options.idle_pages
@@ -103,7 +108,10 @@ fn main() -> u8 {
   archives = named_archives(options) catch e { return cli.report(e) }
   job = collector.Job {
     query: options.query,
-    criteria: Criteria { window: Window { since: options.since, as_of: options.as_of } },
+    criteria: Criteria {
+      window: Window { since: options.since, as_of: options.as_of },
+      struck: Set.of(options.strike),
+    },
     wanted: options.count,
     max_attempts: options.attempts,
     max_idle_pages: options.idle_pages,

@@ -438,7 +438,7 @@ test "only sales in the window take places, and both of its ends count" {
 test "with an option that chooses sales, the summary speaks of those that qualify" {
   scene(() => {
     add_archive("north", [9, 8])
-    option = each("--as-of 2026-01-09", "--since 2026-01-01")
+    option = each("--as-of 2026-01-09", "--since 2026-01-01", "--strike '2026-01-09 Marsh'")
     expect search("-n 2 {option}").stderr
       == "Found 2 of 2 comparables. No archive has a newer one that qualifies.\n"
     expect search("-n 3 {option}").stderr
@@ -522,6 +522,11 @@ test "a wrong choice of sales is refused, by the name of its option" {
       ("--as-of 2026-6-1", "--as-of"),
       ("--since 2026-02-29", "--since"),
       ("--since 2026-06-02 --as-of 2026-06-01", "--since"),
+      ("--strike 'Harlow, Glass, lot 41'", "--strike"),
+      ("--strike '2026-02-30 Harlow, Glass, lot 41'", "--strike"),
+      ("--strike '2026-06-01 Harlow' --strike 2026-06-01", "--strike"),
+      ("--strike '2026-06-01 '", "--strike"),
+      ("--strike '2026-06-01  '", "--strike"),
     )
     run = run_command("vase -a x=http://x.example {options}")
     expect run.exit_code == 2 and run.stdout == "" and run.stderr.contains(name)
@@ -586,6 +591,31 @@ test "a sale has one line, for its first left-out copy, and none if another copy
     run = search("")
     expect lots(run.stdout) == ["2 b"]
     expect left_out(run.stderr) == ["Left out (unsold): 2026-01-05 Harlow, A1, lot 1: First of a"]
+  })
+}
+
+test "a struck sale is left out whichever archive has it, and that reason comes before unsold" {
+  scene(() => {
+    add_pages("a", [[sale(9, 1), unsold(sale(8, 2)), sale(7, 3)]])
+    add_pages("b", [[sale(9, 1), sale(9, 11), sale(8, 2), sale(8, 1)]])
+    run = search("--strike '2026-01-09 Harlow, A1, lot 1' --strike '2026-01-08 Harlow, A1, lot 2'")
+    expect run.exit_code == 0 and lots(run.stdout) == ["11 b", "1 b", "3 a"]
+    expect left_out(run.stderr) == [
+      "Left out (struck): 2026-01-09 Harlow, A1, lot 1: Vase",
+      "Left out (struck): 2026-01-08 Harlow, A1, lot 2: Vase",
+    ]
+  })
+}
+
+test "a strike has to be just what the table prints" {
+  scene(() => {
+    Peers.by_name["a"] = FakeArchive {
+      sales: [Sale { ..sale(9, 1), house: "Har\u{200e}low,\tLtd" }],
+    }
+
+    expect search("").stdout.contains("  Harlow,\u{fffd}Ltd, A1, lot 1  ")
+    expect search("--strike '2026-01-09 harlow,\u{fffd}Ltd, A1, lot 1'").stdout != ""
+    expect search("--strike '2026-01-09 Harlow,\u{fffd}Ltd, A1, lot 1'").stdout == ""
   })
 }
 

@@ -57,6 +57,7 @@ table verdict(is_final: Bool, is_full: Bool, has_criteria: Bool) -> Str {
 
 fn left_out_line(omission: Omission) -> Text {
   reason = match omission.reason {
+    :struck => "struck"
     :unsold => "unsold"
   }
 
