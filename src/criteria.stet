@@ -2,6 +2,7 @@
 import time
 import ./columns
 import ./sales { Sale }
+import ./words { Words }
 
 // The days that are allowed, including both ends.
 pub data Window { since: time.Date? = none, as_of: time.Date? = none }
@@ -28,20 +29,38 @@ fn strike_for(sale: Sale) -> Text {
   text
 }
 
-pub data Criteria { window: Window = Window {}, struck: Set<Text> = Set() }
+pub type Wording = Text where not Words.of(it).is_empty(), "needs at least one word"
+
+// What one `--without` rules out.
+pub data Phrase { typed: Text, words: Words }
+
+pub fn Phrase.new(typed: Wording) -> Phrase { Phrase { typed, words: Words.of(typed) } }
+
+pub data Criteria {
+  window: Window = Window {},
+  struck: Set<Text> = Set(),
+  without: List<Phrase> = [],
+}
 
 // Why a sale is left out.
-pub type Reason = struck | unsold
+pub type Reason = struck | unsold | has(typed: Text)
 
 pub fn Criteria.reason_against(self, sale: Sale) -> Reason? {
   if not @struck.is_empty() and @struck.has(strike_for(sale)) { return :struck }
   if sale.price is none { return :unsold }
-  none
+  if @without.is_empty() { return none }
+
+  title = Words.of(sale.title)
+  phrase = try @without.first_where(phrase => title.has_in_a_row(phrase.words))
+  :has(phrase.typed)
 }
 
 // Whether this copy of a sale qualifies.
 pub spec fn Criteria.allow(self, sale: Sale) -> Bool {
-  @window.has(sale.date) and sale.price is not none and not @struck.has(strike_for(sale))
+  @window.has(sale.date)
+    and sale.price is not none
+    and not @struck.has(strike_for(sale))
+    and every phrase in @without { not Words.of(sale.title).has_in_a_row(phrase.words) }
 }
 
 // Whether the appraiser gave any option that chooses among the sales.

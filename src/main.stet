@@ -6,7 +6,7 @@ import sockets
 import time
 import ./archives { Archive }
 import ./collector
-import ./criteria { Criteria, Strike, Window }
+import ./criteria { Criteria, Phrase, Strike, Window, Wording }
 import ./report
 import ./sales { Name }
 import ./shortlist { Count }
@@ -19,6 +19,7 @@ data Options {
   as_of: time.Date?,        // leave out sales after this day, written as YYYY-MM-DD
   since: time.Date?,        // leave out sales before this day
   strike: List<Strike>,     // leave out this sale, as in "2026-11-20 Harlow, Glass, lot 41"
+  without: List<Wording>,   // leave out a sale whose title has these whole words in a row
   timeout: Timeout = 10s,   // how long to wait for each reply
   attempts: Count = 5,      // how many times to ask for a page before giving up on its archive
   idle_pages: Count = 100,  // how many pages in a row may have nothing new before giving up
@@ -30,7 +31,8 @@ Options is cli.Cli {
   query as "SEARCH",
   archives as "-a --archive NAME=URL",
   count as "-n --count",
-  strike as "--strike SALE"
+  strike as "--strike SALE",
+  without as "--without WORDS"
 }
 
 type Addresses = List<(Text, cli.Setting)> where it.size > 0, "give at least one"
@@ -98,6 +100,7 @@ fn main() -> u8 {
       and job.criteria.window.since == options.since
       and job.criteria.window.as_of == options.as_of
       and job.criteria.struck == Set<Text>.of(options.strike)
+      and job.criteria.without == options.without.map(typed => Phrase.new(typed))
       and job.wanted == options.count
       and job.max_attempts == options.attempts
       and job.max_idle_pages == options.idle_pages
@@ -111,6 +114,7 @@ fn main() -> u8 {
     criteria: Criteria {
       window: Window { since: options.since, as_of: options.as_of },
       struck: Set.of(options.strike),
+      without: options.without.map(typed => Phrase.new(typed)),
     },
     wanted: options.count,
     max_attempts: options.attempts,

@@ -438,7 +438,12 @@ test "only sales in the window take places, and both of its ends count" {
 test "with an option that chooses sales, the summary speaks of those that qualify" {
   scene(() => {
     add_archive("north", [9, 8])
-    option = each("--as-of 2026-01-09", "--since 2026-01-01", "--strike '2026-01-09 Marsh'")
+    option = each(
+      "--as-of 2026-01-09",
+      "--since 2026-01-01",
+      "--strike '2026-01-09 Marsh'",
+      "--without urn",
+    )
     expect search("-n 2 {option}").stderr
       == "Found 2 of 2 comparables. No archive has a newer one that qualifies.\n"
     expect search("-n 3 {option}").stderr
@@ -488,6 +493,17 @@ test "an archive that it rules out isn't unfinished, whatever went wrong with it
   })
 }
 
+test "all of the options may be given together, and the window may be one day" {
+  scene(() => {
+    add_archive("x", [9])
+    set_peer("x", :down)
+    window = "--since 2026-06-01 --as-of 2026-06-01"
+    strike = "--strike '2026-06-01 Harlow, Glass, lot 41'"
+    run = search("{window} --without 'style of' --without after {strike} --attempts 1")
+    expect run.exit_code == 1 and run.stdout == "" and run.stderr.contains("Unfinished: x")
+  })
+}
+
 test "a page of sales that are too late isn't idle" {
   scene(() => {
     add_glass_archive()
@@ -527,6 +543,8 @@ test "a wrong choice of sales is refused, by the name of its option" {
       ("--strike '2026-06-01 Harlow' --strike 2026-06-01", "--strike"),
       ("--strike '2026-06-01 '", "--strike"),
       ("--strike '2026-06-01  '", "--strike"),
+      ("--without ''", "--without"),
+      ("--without after --without ', !'", "--without"),
     )
     run = run_command("vase -a x=http://x.example {options}")
     expect run.exit_code == 2 and run.stdout == "" and run.stderr.contains(name)
@@ -535,11 +553,86 @@ test "a wrong choice of sales is refused, by the name of its option" {
 
 // ## The record
 
+const valuation = "--as-of 2026-06-30 --without after"
+const lot_2_line = `Left out (has "after"): 2026-06-30 Harlow, Glass, lot 2: Vase, AFTER Gallé`
 const lot_4_line = "Left out (unsold): 2026-05-01 Harlow, Glass, lot 4: Cameo vase"
 
 // The lines of the record.
 fn left_out(stderr: Str) -> List<Text> {
   stderr.lines().filter(line => line.starts_with("Left out")).map(line => copy line)
+}
+
+test "a valuation as of a past day accounts for the sales that it passes over" {
+  scene(() => {
+    add_glass_archive()
+    run = search("-n 2 {valuation}")
+    expect run.exit_code == 0 and lots(run.stdout) == ["3 a", "5 a"]
+    expect asked_until("a") == ["2026-06-30", "2026-06-30"]
+    ending = "Found 2 of 2 comparables. No archive has a newer one that qualifies."
+    expect run.stderr.lines() == [lot_2_line, lot_4_line, ending]
+
+    again = search("-n 2 {valuation} --strike '2026-04-01 Harlow, Glass, lot 5'")
+    expect again.exit_code == 0 and lots(again.stdout) == ["3 a", "6 a"]
+    lot_5_line = "Left out (struck): 2026-04-01 Harlow, Glass, lot 5: Cameo vase"
+    expect again.stderr.lines() == [lot_2_line, lot_4_line, lot_5_line, ending]
+  })
+}
+
+test "each archive's copy is judged by itself, whichever archive is slower" {
+  scene(() => {
+    (a_ms, b_ms) = each((0, 1000), (1000, 0))
+    add_glass_archive(a_ms)
+    Peers.by_name["b"] = FakeArchive {
+      sales: [glass(2, "2026-06-30", "Gallé vase")],
+      delay_ms: b_ms,
+    }
+
+    two = search("-n 2 {valuation}")
+    expect two.exit_code == 0 and lots(two.stdout) == ["3 a", "2 b"] and left_out(two.stderr) == []
+
+    one = search("-n 1 {valuation}")
+    expect one.exit_code == 0
+      and lots(one.stdout) == ["3 a"]
+      and left_out(one.stderr) == [lot_2_line]
+  })
+}
+
+test "the record doesn't wait for an archive that's ruled out" {
+  scene(() => {
+    add_glass_archive()
+    add_archive("b", [])
+    set_peer("b", :stall)
+    start = Clock.now()
+    run = search("-n 1 {valuation}")
+    expect Clock.now() - start < 1s
+    expect run.exit_code == 0
+      and lots(run.stdout) == ["3 a"]
+      and left_out(run.stderr) == [lot_2_line]
+  })
+}
+
+test "if an archive fails, the record covers what was read, and comes first" {
+  scene(() => {
+    add_glass_archive(replies: [(1, FakeResponse { status: 404 })])
+    run = search("-n 2 {valuation}")
+    expect run.exit_code == 1 and lots(run.stdout) == ["3 a"]
+    expect run.stderr.lines() == [
+      lot_2_line,
+      "Unfinished: a (read back to 2026-06-30): responded with status 404",
+      "Found 1 of 2 comparables. The list may be missing sales.",
+    ]
+  })
+}
+
+test "the reason is the first that applies, with the first --without as it was typed" {
+  scene(() => {
+    copies = [1, 2, 3].map(lot => glass(lot, "2026-01-05", "After Daum, in the style of Gallé"))
+    add_pages("a", [[copies[0], unsold(copies[1]), copies[2]]])
+    words = "--without urn --without 'Style,\tOF' --without after"
+    run = search("{words} --strike '2026-01-05 Harlow, Glass, lot 1'")
+    expect left_out(run.stderr).map(line => copy line.cut(':').0)
+      == ["Left out (struck)", "Left out (unsold)", "Left out (has \"Style,\u{fffd}OF\")"]
+  })
 }
 
 test "a short list has a line for each left-out sale in the window" {

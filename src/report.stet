@@ -59,6 +59,7 @@ fn left_out_line(omission: Omission) -> Text {
   reason = match omission.reason {
     :struck => "struck"
     :unsold => "unsold"
+    :has(typed) => "has \"{typed}\""
   }
 
   sale = omission.listing.sale

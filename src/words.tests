@@ -1,0 +1,74 @@
+fn has(title: Str, phrase: Str) -> Bool { Words.of(title).has_in_a_row(Words.of(phrase)) }
+
+test "only whole words count" {
+  expect has(each("After", "Vase, AFTER Gallé", "(after)", "vase_after", "Daum's-after"), "after")
+  expect not has(each("Afternoon", "Rafter", "after2", "afteré", "af ter", ""), "after")
+  expect has("No. 5, 1900", "1900") and not has("1900s", "1900") and not has("٣٤", "٣")
+}
+
+test "the words have to be in a row, with any punctuation or spaces between them" {
+  phrase = each("style of", " Style--of! ")
+  expect has(
+    each("In the style of Daum", "STYLE,\n of", "style\u{a0}—of", "style style of"),
+    phrase,
+  )
+  expect not has(each("of style", "style not of", "styleof", "style off", "style"), phrase)
+}
+
+test "case is ignored in any alphabet" {
+  expect has("GALLÉ", "gallé") and has("Ваза, КОПИЯ", "копия") and not has("фотокопия", "копия")
+  expect has("ΑΜΦΟΡΕΑΣ.Α", "αμφορεας") and has("GROSSE Vase", "große")
+}
+
+test "accents count, however they're written" {
+  accented = each("Gallé", "Galle\u{301}")
+  expect has(accented, each("gallé", "galle\u{301}"))
+  expect not has(accented, "galle") and not has("Galle", accented)
+
+  // These have no form as one character.
+  expect not has("q\u{301}", "q") and not has("नकली", "नकल") and has("नकली फूलदान", "नकली")
+}
+
+test "a mark that isn't a letter's accent is no part of a word" {
+  expect has(each("❤\u{fe0f}after", " \u{301}after", "after\u{fe0f}"), "after")
+  expect Words.of(each("", " ", "--", "\u{301}", "❤\u{fe0f}")).is_empty()
+}
+
+// Each of these is in the next, or differs from it only by an accent.
+table Word   | lower: Str | upper: Str {
+  short      | "a"        | "A"
+  long       | "aé"       | "AE\u{301}"
+  unaccented | "ae"       | "AE"
+  numbered   | "ae1"      | "AE1"
+}
+
+table Gap | written: Str {
+  space   | " "
+  comma   | ", "
+  dash    | "—"
+}
+
+data Piece { gap: Gap, word: Word, is_upper: Bool }
+
+fn written(pieces: [Piece]) -> Text {
+  pieces
+    .map(
+      piece => piece.gap.written + if piece.is_upper { piece.word.upper } else { piece.word.lower }
+    )
+    .join("")
+}
+
+test "a phrase is found just where the title's words are the same" (
+  title: [Piece],
+  first: Piece,
+  rest: [Piece],
+) {
+  phrase = [first] + rest.first_items(2)
+  words = phrase.map(piece => piece.word)
+  var is_there = false
+  for at in 0..title.size {
+    if title[at..].first_items(words.size).map(piece => piece.word) == words { is_there = true }
+  }
+
+  expect has(written(title), written(phrase)) == is_there
+}
