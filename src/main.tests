@@ -1052,3 +1052,119 @@ test "a summary that's lost isn't taken for one that was given" {
     expect run.exit_code == 3 and days(run.stdout) == [9]
   })
 }
+
+// ## Choosing sales, against the model
+
+// One archive's copy of a sale. Most should qualify, so that lists fill up.
+data Copied { day: Day, lot: Lot, kind: Kind }
+
+table Kind  | title: Str         | is_sold: Bool | is_after: Bool {
+  plain     | "Vase"             | true          | false
+  cameo     | "Cameo vase"       | true          | false
+  afternoon | "Afternoon vase"   | true          | false
+  imitation | "Vase, AFTER Daum" | true          | true
+  passed    | "Urn"              | false         | false
+  both      | "Urn after Daum"   | false         | true
+}
+
+data Choices { since: Day?, as_of: Day?, strike: (Day, Lot)?, has_without: Bool }
+
+fn Choices.options(self) -> Text {
+  var options = if @has_without { "--without after" } else { "" }
+  if @since is some(day) { options.add(" --since 2026-01-0{day}") }
+  if @as_of is some(day) { options.add(" --as-of 2026-01-0{day}") }
+  if @strike is some((day, lot)) {
+    options.add(" --strike '2026-01-0{day} Harlow, A1, lot {lot}'")
+  }
+
+  options
+}
+
+fn Choices.reason(self, copied: Copied) -> Str? {
+  if @strike == (copied.day, copied.lot) { return "struck" }
+  if not copied.kind.is_sold { return "unsold" }
+  if @has_without and copied.kind.is_after { `has "after"` } else { none }
+}
+
+fn Copied.as_sale(self) -> Sale {
+  one = Sale { ..sale(@day, @lot), title: @kind.title }
+  if @kind.is_sold { one } else { unsold(one) }
+}
+
+// Goes down all the copies in the list's order until the list is full. Returns the list, as
+// `printed` gives it, and the record.
+fn sift(stocks: [List<Copied>], choices: Choices, wanted: Int) -> (List<Text>, List<Text>) {
+  var all = List<(Int, Copied)>()
+  for archive, copies in stocks { all.append(copies.map(copied => (archive, copied))) }
+
+  var list = Map<(Int, Int), Text>(), lines = Map<(Int, Int), Text>()
+  for (archive, copied) in all.sorted_by(((_, copied)) => -copied.day) {
+    Copied { day, lot, kind } = copied
+    if list.size == wanted { break }
+    if day < (choices.since else 1) or day > (choices.as_of else 4) { continue }
+
+    if choices.reason(copied) is some(reason) {
+      line = "Left out ({reason}): 2026-01-0{day} Harlow, A1, lot {lot}: {kind.title}"
+      _ = lines.get_or_insert((day, lot), line)
+    } else {
+      _ = list.get_or_insert((day, lot), "2026-01-0{day} {lot} a{archive}")
+    }
+  }
+
+  lines.retain((key, _) => not list.has(key))
+  (list.values(), lines.values())
+}
+
+test "the list and the record are the model's, however the pages are cut and whoever is slow" (
+  a: [Copied],
+  b: [Copied],
+  c: [Copied],
+  choices: Choices,
+) {
+  scene(() => {
+    stocks = [a, b, c].map(copies => copies.sorted_by(copied => -copied.day))
+    for position, copies in stocks {
+      // An archive may heed `until`, or not.
+      latest = if Sim.below(2) == 0 { choices.as_of else 4 } else { 4 }
+      Peers.by_name["a{position}"] = FakeArchive {
+        sales: copies.filter(copied => copied.day <= latest).map(copied => copied.as_sale()),
+        page_sizes: List.filled_by(Sim.below(8), _ => Sim.below(4)),
+        delay_ms: Sim.below(3000),
+      }
+    }
+
+    wanted = 1 + Sim.below(8)
+    run = search("-n {wanted} --idle-pages {a.size + b.size + c.size + 8} {choices.options()}")
+    expect run.exit_code == if (choices.since else 1) > (choices.as_of else 4) { 2 } else { 0 }
+    expect (printed(run.stdout), left_out(run.stderr)) == sift(stocks, choices, wanted)
+  })
+}
+
+test "when archives fail partway, the list and the record are the model's for what they sent" (
+  a: [Copied],
+  b: [Copied],
+  choices: Choices,
+) {
+  scene(() => {
+    var sent = List<List<Copied>>()
+    for position, drawn in [a, b] {
+      copies = drawn.sorted_by(copied => -copied.day)
+      pages = Sim.below(5)
+      sent.push(copies.first_items(page_size * pages))
+      Peers.by_name["a{position}"] = FakeArchive {
+        sales: copies.map(copied => copied.as_sale()),
+        delay_ms: Sim.below(3000),
+        replies: Map.of_pairs([(pages, FakeResponse { status: 404 })]),
+      }
+    }
+
+    wanted = 1 + Sim.below(8)
+    run = search("-n {wanted} {choices.options()}")
+    shown = (printed(run.stdout), left_out(run.stderr))
+    expect shown == sift(sent, choices, wanted)
+
+    // Nothing that wasn't sent matters, unless an archive is named.
+    stocks = [a, b].map(copies => copies.sorted_by(copied => -copied.day))
+    expect run.stderr.contains("Unfinished: ") or shown == sift(stocks, choices, wanted)
+  })
+}
