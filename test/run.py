@@ -241,6 +241,35 @@ def test_large_search(count=10_000):
     assert [line.split()[-2:] for line in table.splitlines()] == expected
 
 
+def test_large_record(size=80_000):
+    sales = [sale("mixed", number) for number in range(size)]
+    for each in sales[1::4]:
+        del each["price"], each["currency"]
+    for each in sales[2::4]:
+        each["title"] = "Vase, d’APRÈS Gallé"
+    prepare("mixed", sales, size)
+
+    def label(each):
+        return f"{each['date']} mixed, A1, lot {each['lot']}"
+
+    strikes = [f"--strike={label(each)}" for each in sales[3:4000:4]]
+    process = start(["mixed"], "-n", str(size), "--timeout", "60s", "--without", "d'après", *strikes,
+                    "--as-of", sales[20]["date"], "--since", sales[-21]["date"])
+    table, messages = finish(process)
+    assert process.returncode == 0, messages[-500:]
+
+    listed, lines = [], []
+    for number in range(20, size - 20):
+        each = sales[number]
+        reason = [None, "unsold", 'has "d\'après"', "struck" if number < 4000 else None][number % 4]
+        if reason:
+            lines.append(f"Left out ({reason}): {label(each)}: {each['title']}")
+        else:
+            listed.append(each["lot"])
+    assert [line.split()[-2] for line in table.splitlines()] == listed
+    assert messages.splitlines()[:-1] == lines
+
+
 # The processor time that it takes to merge two archives of this size. The one that wins ties
 # answers last, so its sales go ahead of the other's, push them off the list or replace them.
 def time_to_merge(size, per_day, has_duplicates, lists_all):
@@ -281,5 +310,6 @@ test_interrupt_after_large_pages()
 test_https_page_with_no_length()
 test_page_too_large()
 test_large_search()
+test_large_record()
 test_work_keeps_in_proportion()
 finished.set()
