@@ -45,6 +45,8 @@ fn add_line(edit lines: Text, row: [Text], widths: [Int], alignments: [Align]) {
 // Keeps a cell from adding a line or reaching the terminal's controls. The invisible marks that are
 // common in Hebrew and Arabic are left out, and any other unsafe character becomes U+FFFD.
 pub fn make_printable(edit cell: Text) {
+  claim every byte in cell.bytes { byte >= ' ' and byte != 127 }
+
   if not cell.chars.any(c => c.is_unsafe_to_print()) { return }
 
   unmarked = cell.replace("\u{200e}", "").replace("\u{200f}", "").replace("\u{61c}", "")

@@ -46,6 +46,8 @@ pub data Criteria {
 pub type Reason = struck | unsold | has(typed: Text)
 
 pub fn Criteria.reason_against(self, sale: Sale) -> Reason? {
+  claim (result is none and @window.has(sale.date)) == @allow(sale)
+
   if not @struck.is_empty() and @struck.has(strike_for(sale)) { return :struck }
   if sale.price is none { return :unsold }
   if @without.is_empty() { return none }

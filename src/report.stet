@@ -4,6 +4,7 @@ import ./archives { Archive }
 import ./collector { Collection }
 import ./columns
 import ./record { Omission }
+import ./search { Search }
 
 pub fn sales_table(found: Collection, archives: [Archive]) -> Text {
   // Each sale on the list gets a row.
@@ -34,6 +35,9 @@ pub fn summary(found: Collection, archives: [Archive]) -> Text {
     (unfinished_line(position: position) called) == found.search.could_improve(position)
   }
 
+  // So does each sale that was passed over.
+  claim last Search.passed_over returned omissions and left_out_line.calls.size == omissions.size
+
   unfinished = found.search.unfinished()
   var lines = found.search.passed_over().map(omission => left_out_line(omission))
   lines.append(unfinished.map(position => unfinished_line(found, archives[position], position)))
@@ -56,6 +60,8 @@ table verdict(is_final: Bool, is_full: Bool, has_criteria: Bool) -> Str {
 }
 
 fn left_out_line(omission: Omission) -> Text {
+  claim every byte in result.bytes { byte >= ' ' and byte != 127 }
+
   reason = match omission.reason {
     :struck => "struck"
     :unsold => "unsold"

@@ -1,7 +1,6 @@
 import unicode
 import ./sales { Sale }
 import ./samples { sale }
-import ./search { Search }
 
 test "every unfinished archive is named, however many there are" {
   archives = List.filled_by(200, at => Archive.new("a{at}", "https://a.example", 5s))

@@ -38,6 +38,14 @@ pub type Search {
   claim every listing in @taken {
     if @criteria.allow(listing.sale) { @misses_nothing(listing.sale, listing.archive) }
   }
+  claim every _, omission in @record.by_sale {
+    @taken.has(omission.listing) and is_due(omission, @criteria)
+  }
+  claim every listing in @taken {
+    if @criteria.window.has(listing.sale.date) and not @criteria.allow(listing.sale) {
+      @record.covers(listing) or not @shortlist.has_room_for(listing.rank())
+    }
+  }
 
 pub fn Search.new(wanted: Count, archive_count: Size, criteria: Criteria = Criteria {}) -> Search {
   claim result.criteria == criteria
@@ -153,18 +161,14 @@ pub fn Search.add_page(edit self, archive: Size, sales: [Sale], is_last: Bool) -
     return false
   }
 
-  for sale in sales {
-    // A sale that has no room now will never come before the list's last, so it needs no record.
-    listing = Listing { sale, archive }
-    if not @criteria.window.has(sale.date) or not @shortlist.has_room_for(listing.rank()) {
-      continue
+  for at, sale in sales {
+    invariant every earlier in sales[..at] {
+      is_settled(Listing { sale: earlier, archive }, @criteria, @shortlist, @record)
     }
 
-    if @criteria.reason_against(sale) is some(reason) {
-      @record.note(Omission { listing, reason, turn: @shortlist.take_turn() })
-    } else {
-      @shortlist.offer(listing)
-    }
+    invariant every listing in @taken { is_settled(listing, @criteria, @shortlist, @record) }
+
+    sift(Listing { sale, archive }, @criteria, edit @shortlist, edit @record)
   }
 
   @taken = proof_only(@taken + sales.map(sale => Listing { sale, archive }))
@@ -176,6 +180,56 @@ pub fn Search.add_page(edit self, archive: Size, sales: [Sale], is_last: Bool) -
   }
 
   true
+}
+
+// Offers a listing to the list if it qualifies, and notes it in the record if it's left out.
+fn sift(listing: Listing, criteria: Criteria, edit list: Shortlist, edit record: Record) {
+  claim list.wanted == old list.wanted
+  claim every kept in list.listings() {
+    (old list).listings().has(kept) or (kept == listing and criteria.allow(listing.sale))
+  }
+
+  claim every id, omission in record.by_sale {
+    (old record).by_sale.get(id) == omission
+      or (omission.listing == listing and is_due(omission, criteria))
+  }
+
+  claim is_settled(listing, criteria, list, record)
+  claim every other: Listing {
+    if (old list).accounts_for(other) { list.accounts_for(other) }
+  }
+
+  claim every other: Listing {
+    if (old record).covers(other) { record.covers(other) }
+  }
+
+  claim every rank: Rank {
+    if list.has_room_for(rank) { (old list).has_room_for(rank) }
+  }
+
+  // A sale that has no room now will never come before the list's last, so it needs no record.
+  if not criteria.window.has(listing.sale.date) or not list.has_room_for(listing.rank()) { return }
+
+  if criteria.reason_against(listing.sale) is some(reason) {
+    record.note(Omission { listing, reason, turn: list.take_turn() })
+  } else {
+    list.offer(listing)
+  }
+}
+
+// Whether the list or the record does right by this copy.
+spec fn is_settled(listing: Listing, criteria: Criteria, list: Shortlist, record: Record) -> Bool {
+  if criteria.allow(listing.sale) { return list.accounts_for(listing) }
+
+  not criteria.window.has(listing.sale.date)
+    or record.covers(listing)
+    or not list.has_room_for(listing.rank())
+}
+
+// Whether this copy is in the window, and is left out for the reason that's given.
+spec fn is_due(omission: Omission, criteria: Criteria) -> Bool {
+  sale = omission.listing.sale
+  criteria.window.has(sale.date) and criteria.reason_against(sale) == omission.reason
 }
 
 pub fn Search.snapshot(self) -> Search {
@@ -194,7 +248,30 @@ spec fn Search.misses_nothing(self, sale: Sale, archive: Int) -> Bool {
 }
 
 // The sales that the appraiser is told were left out, in the list's order.
-pub fn Search.passed_over(self) -> List<Omission> { @record.passed_over_by(@shortlist) }
+pub fn Search.passed_over(self) -> List<Omission> {
+  // No sale in the window gives way to an older one in silence, whatever the criteria say of it.
+  claim every listing in @taken {
+    if @criteria.window.has(listing.sale.date) {
+      (any kept in @shortlist.listings() { is_one_lot(kept.sale, listing.sale) })
+        or (any omission in result { is_one_lot(omission.listing.sale, listing.sale) })
+        or (@shortlist.listings().size == @shortlist.wanted
+          and every kept in @shortlist.listings() { kept.sale.date >= listing.sale.date })
+    }
+  }
+
+  // Nothing is made up, and no sale is named that's on the list or is older than a full one.
+  claim every omission in result { @taken.has(omission.listing) and is_due(omission, @criteria) }
+  claim every omission in result, kept in @shortlist.listings() {
+    not is_one_lot(kept.sale, omission.listing.sale)
+  }
+
+  claim every omission in result {
+    @shortlist.listings().size < @shortlist.wanted
+      or any kept in @shortlist.listings() { kept.sale.date <= omission.listing.sale.date }
+  }
+
+  @record.passed_over_by(@shortlist)
+}
 
 // The archives that might still have a better sale. One that failed isn't among them if the others
 // have since filled the list with sales that it couldn't pass.

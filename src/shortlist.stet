@@ -99,9 +99,15 @@ pub fn Shortlist.has(self, id: SaleId) -> Bool {
   @places.has(id)
 }
 
-// Whether the list is short, or its last sale comes after this place.
-pub fn Shortlist.reaches_past(self, place: Place) -> Bool {
-  @by_place.size < @wanted or (@by_place.last() is some(worst) and place < worst.key)
+// Whether the list is short, or its last sale comes after a listing that took this turn.
+pub fn Shortlist.reaches_past(self, listing: Listing, turn: Int) -> Bool {
+  // Only between sales of one date and one archive does the turn decide.
+  claim if @has_room_for(listing.rank()) { result }
+  claim if result {
+    @listings().size < @wanted or any kept in @listings() { not kept.rank().beats(listing.rank()) }
+  }
+
+  @by_place.size < @wanted or (@by_place.last() is some(worst) and listing.place(turn) < worst.key)
 }
 
 // Returns the turn of a listing that's left out, which orders it among those that are offered.
