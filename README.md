@@ -25,7 +25,7 @@ It prints the sales to standard output, and the rest to standard error:
 - **Ties** on a date go to the archive that's named first, and then by that archive's own order. So
   the list doesn't depend on which archive answers first.
 - **Duplicates** have exactly the same date, house, auction and lot. They take one place, and the
-  copy from the archive that's named first is shown.
+  first copy that qualifies is shown, in the order that the archives are named.
 - **Retries.** A page gets 5 attempts (`--attempts`) of 10 s each (`--timeout`). The pause between
   them doubles from 0.5 s to 8 s, or is as long as the archive asks, if that's longer.
 - **Idle pages** have no sale that their archive hadn't already sent, by the rule for duplicates.
@@ -39,6 +39,36 @@ It prints the sales to standard output, and the rest to standard error:
 It exits with 0 if the list is final, even if it's short, 1 if an archive was left unfinished, 2 for
 a wrong command line, and 3 if output was lost. After an interrupt it ends by that signal.
 
+## Choosing which sales count
+Only a sale that *qualifies* takes a place. It has to be in the window, and not be left out.
+
+- **The window.** `--as-of DATE` leaves out sales after that day, and `--since DATE` those before
+  it. Each is written YYYY-MM-DD, and the day itself counts.
+- **`--strike "2026-11-20 Harlow, Glass, lot 41"`** leaves out that sale, whichever archive has it.
+  Give the date, a space, and the house, auction and lot exactly as the table prints them. It can be
+  repeated, and one that matches nothing does nothing.
+- **Unsold lots,** which have no price, are always left out.
+- **`--without WORDS`** leaves out a sale whose title has those whole words in a row, whatever
+  punctuation or spaces are between them. A word is a run of letters and digits, in any alphabet.
+  Case is ignored, but accents aren't. It can be repeated.
+
+Each archive's copy is judged by itself. Every sale that's sent still counts for its archive's
+order, its dates and its idle pages. An archive is ruled out once its dates have gone back past
+`--since`. A list that's full of sales from the `--as-of` day rules out the archives that are named
+after its last sale's, even before they answer.
+
+**The record** follows the table, on standard error. With `--count 2 --as-of 2026-11-30 --without
+irises`, the search above ends:
+
+    Left out (has "irises"): 2026-11-20 Harlow, Glass, lot 41: Cameo vase with irises
+    Found 2 of 2 comparables. No archive has a newer one that qualifies.
+
+A sale gets one line if it isn't on the list, and a left-out copy of it is in the window and comes
+before the list's last sale. If the list is short, any left-out copy in the window is enough. The
+lines are in the list's order, and each describes the first such copy. The reason is the first that
+applies of `struck`, `unsold` and `has "WORDS"`. If the search stops early, the record covers what
+was read.
+
 ## The archives' interface
 `GET URL/sales?q=SEARCH` returns the first page of matching sales, newest first:
 
@@ -46,12 +76,16 @@ a wrong command line, and 3 if output was lost. After an interrupt it ends by th
                 "title": "Cameo vase with irises", "price": 4200.00, "currency": "GBP"}],
      "next": "c2"}
 
-Adding `&cursor=c2` gets the next page. On the last, `next` is null or left out. A page may have any
-number of sales, even none, in up to 16 MiB, and may be sent with gzip. Every field of a sale is
-required, and a price has at most two decimal places. To ask for a delay, an archive refuses with a
-`Retry-After` header. That holds seconds, as in `3` or `3s`, or an HTTP date, which may end in `UTC`
-or `+0000` in place of `GMT`. A line in which no delay can be read counts as 60 s, and a blank one
-asks for nothing. Of several delays, the longest counts.
+Adding `&cursor=c2` gets the next page. On the last, `next` is null or left out. With `--as-of`,
+every request also has `&until=DATE`. An archive may skip the sales after that day, or ignore it.
+
+A page may have any number of sales, even none, in up to 16 MiB, and may be sent with gzip. A price
+has at most two decimal places. If it's null or missing, the lot is unsold, and needs no currency.
+Every other field of a sale is required.
+
+To ask for a delay, an archive refuses with a `Retry-After` header. That holds seconds, as in `3` or
+`3s`, or an HTTP date, which may end in `UTC` or `+0000` in place of `GMT`. A line in which no delay
+can be read counts as 60 s, and a blank one asks for nothing. Of several delays, the longest counts.
 
 Those 60 s are a guess, and a reply whose headers can't be read is only a failed connection, which
 gets the usual pause. In both cases the archive may be asked again sooner than it wanted.
@@ -61,21 +95,33 @@ gets the usual pause. In both cases the archive may be asked again sooner than i
 **The list,** for any pages in any order:
 - It's newest first, with ties in the order of the archives. It's no longer than was asked for, and
   has no sale twice.
-- It holds only sales from the pages that were taken in. One of those is only left out if the list
-  has a copy of it, or is full of sales that rank at least as high. That a tie within one archive
-  keeps that archive's order is only tested.
+- It holds only sales from the pages that were taken in, and only those that qualify. One of those
+  is only missing if the list has a copy of it, or is full of sales that rank at least as high. That
+  a tie within one archive keeps that archive's order is only tested. So are finding the words in a
+  title, and working out the text that a `--strike` has to match.
+
+**The record,** for any pages in any order:
+- Each sale in the window that was taken in is on the list or in the record, unless the list is full
+  and has no older sale.
+- It holds only copies that were taken in, are in the window and don't qualify. It has no sale
+  that's on the list, or that's older than all of a full list.
+- It's newest first, with ties in the order of the archives.
+- The rest is only tested: which sales of the last sale's day get a line, that none gets two, which
+  copy and which reason are given, and that it doesn't depend on which archive answers first.
 
 **Dropping an archive:**
-- An archive is only ruled out once it has sent its last page, or the list is full and no sale on
-  or before its last date could pass any on it. Once it has shown a date, it's only kept while
-  another sale on that date would get a place, or if it has broken the order.
+- An archive is only ruled out once it has sent its last page, or its dates are past `--since`, or
+  the list is full and no sale in the window that it may still have could pass any on it.
+- Once it has shown a date, it's only kept while that date isn't before `--since` and ranks high
+  enough for a place, or if it has broken the order. With `--as-of`, none is kept unless a sale of
+  its own on that day would rank high enough.
 - The archives that count as unfinished are exactly those that aren't ruled out. So no other can
-  have a better sale that it hasn't sent, if it keeps to the order.
+  have a better sale in the window that it hasn't sent, if it keeps to the order.
 
 **Paging:**
 - Each archive is read once, from its first page, and each later page is asked for by the cursor of
   the one before. Each page that's accepted is taken in whole, unless it's out of order. Building
-  the URL, and decoding and accepting the reply, are only tested.
+  the URL, with its `until`, and decoding and accepting the reply, are only tested.
 - No archive is asked for another page once its idle pages in a row have reached the limit.
 - However many pages there are, reading only stops when the archive is ruled out, sends its last
   page, fails for good, uses up a page's attempts, breaks the order, repeats a cursor or reaches the
@@ -94,10 +140,11 @@ gets the usual pause. In both cases the archive may be asked again sooner than i
   longer. That the pause doubles, and that a wait really takes so long, are only tested.
 
 **What's printed:**
-- A row is made for each sale on the list, and a line for each unfinished archive. What they say,
-  their order, their layout and that they reach the output are only tested.
-- A `Retrying` or `Unfinished:` line has no line break or other ASCII control character. Other
-  controls, and those in the table, are only tested.
+- As many rows are made as the list has sales, and as many `Left out` lines as the record has. A
+  line is made for each unfinished archive. What they say, their order, their layout and that they
+  reach the output are only tested.
+- A `Retrying`, `Left out` or `Unfinished:` line has no line break or other ASCII control character.
+  Other controls, and those in the table, are only tested.
 - Once the results are printed, the exit code that's chosen is 0 only if no archive is unfinished
   and no write failed. That the program exits with it is only tested.
 
@@ -111,8 +158,8 @@ the work keeps in proportion to the number of sales.
 The tests run the whole command against fake archives that are slow, busy or broken and that cut
 their pages anywhere. They interrupt it and make its calls fail, and compare it with a model that
 reads everything. test/run.py runs the built program on real sockets, with refusals whose bodies are
-broken, hang-ups, https (for which it needs `openssl`), a page that's too large, a real Ctrl-C and
-pages of 100,000 sales.
+broken, hang-ups, https (for which it needs `openssl`), a page that's too large, a real Ctrl-C,
+pages of 100,000 sales and a record of 40,000 lines.
 
 ### Checked at run time
 That each archive's sales really are newest first, as far as they're read, that each page keeps to
