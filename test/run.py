@@ -253,8 +253,8 @@ def test_large_record(size=80_000):
         return f"{each['date']} mixed, A1, lot {each['lot']}"
 
     strikes = [f"--strike={label(each)}" for each in sales[3:4000:4]]
-    process = start(["mixed"], "-n", str(size), "--timeout", "60s", "--without", "d'après", *strikes,
-                    "--as-of", sales[20]["date"], "--since", sales[-21]["date"])
+    process = start(["mixed"], "-n", str(size), "--timeout", "60s", "--without", "d'après",
+                    "--as-of", sales[20]["date"], "--since", sales[-21]["date"], *strikes)
     table, messages = finish(process)
     assert process.returncode == 0, messages[-500:]
 
