@@ -1,9 +1,12 @@
 # Notes
 
 ## Open questions
-- **Should an unsold lot change the summary when none of the four options is given?** The ticket
-  gives the words "that qualifies" only to a search with one of them. So the summary still says "No
-  archive has a newer one.", even below a `Left out (unsold)` line for a newer lot.
+- **Should a last try wait for a delay that its archive asked for?** The ticket says "straight away,
+  with no pause", but rule 5 forbids that while the delay of the archive's final attempt is still
+  running. The rule wins, so that archive alone waits for what's left of its delay, however long.
+- **Should a last try wait for another archive's delay?** It does if that archive has attempts left,
+  since the ticket has it wait until none is being "read or retried". Rule 5's "hold up the others"
+  is taken to mean those that aren't set aside.
 
 ## Rules that must always hold
 1. I get the newest sales that qualify, newest first, as many as I asked for if there are that many,
@@ -21,6 +24,9 @@
    on for idle pages before that. A sale that doesn't qualify still keeps its page from being idle.
 8. No sale in the window is passed over for an older one without my being told.
 9. When a search finishes, its list and its record don't depend on which archive answers first.
+10. No archive gets more than one last try in a search.
+11. After a last try, no page of that archive is skipped, and none that had already come is asked
+    for again.
 
 ## Other rules
 - A timeout, a failed connection, a page that broke off, a 408, 425, 429 or 5xx, and any refusal
@@ -33,6 +39,13 @@
 - Each attempt is one request, on a connection of its own.
 - A reply that asks for a delay uses up an attempt, like any other failure.
 - No delay is too long to wait for. The appraiser is told of the wait, and can interrupt it.
+- A delay runs while its archive is set aside. If some is left when the last tries are due, a
+  `Retrying` line gives the rest. The archive stays set aside until then, and is then asked even if
+  others are being read again.
+- The last tries are made at the same time, and none waits for another.
+- An interrupt during a last try's request is reported as `interrupted`, as for any other request.
+- A last try that fails for good, as with a 404, is reported with no count of attempts.
+- An archive's idle pages in a row, and the cursors that it has used, still count after a last try.
 - What can be read of a Retry-After line counts, so "soon, 3" is 3 s, and "soon, 0" adds no delay.
 - A Retry-After that comes with status 200 is ignored.
 - A Retry-After date is measured from the reply's Date header, or by our own clock if it has none
@@ -60,3 +73,5 @@
   as one character or not. Signs such as ² and ½ aren't digits.
 - Case is ignored by Unicode's default rules, so ß matches SS, but Turkish ı doesn't match I.
 - A `Left out` line replaces control characters as the table does, even in the words that I typed.
+- The summary of a final list says `that qualifies` or `that qualify` if there's a `Left out` line,
+  or if `--as-of`, `--since`, `--strike` or `--without` was given.
