@@ -647,11 +647,34 @@ test "a short list has a line for each left-out sale in the window" {
   })
 }
 
-test "an unsold lot gets its line without any option, and the summary is as usual" {
+test "an unsold lot gets its line without any option, and the summary allows for it" {
   scene(() => {
     add_glass_archive()
     expect search("-n 4").stderr.lines()
-      == [lot_4_line, "Found 4 of 4 comparables. No archive has a newer one."]
+      == [lot_4_line, "Found 4 of 4 comparables. No archive has a newer one that qualifies."]
+  })
+}
+
+test "with no option, the summary only speaks of sales that qualify if one has a line" {
+  scene(() => {
+    (may, april) = (glass(1, "2026-05-01", "Vase"), glass(2, "2026-04-01", "Vase"))
+    Peers.by_name["a"] = FakeArchive { sales: [unsold(may), april] }
+    line = "Left out (unsold): 2026-05-01 Harlow, Glass, lot 1: Vase"
+    expect search("").stderr.lines()
+      == [line, "Found 1 of 10 comparables. The archives have no more that qualify."]
+    expect search("-n 1").stderr.lines()
+      == [line, "Found 1 of 1 comparable. No archive has a newer one that qualifies."]
+
+    Peers.by_name["a"] = FakeArchive { sales: [may, unsold(april)] }
+    expect search("-n 1").stderr == "Found 1 of 1 comparable. No archive has a newer one.\n"
+  })
+}
+
+test "an unsold copy of a sale that's listed doesn't change the summary" {
+  scene(() => {
+    add_pages("a", [[unsold(sale(5, 1))]])
+    add_pages("b", [[sale(5, 1)]])
+    expect search("").stderr == "Found 1 of 10 comparables. The archives have no more.\n"
   })
 }
 

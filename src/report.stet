@@ -39,19 +39,20 @@ pub fn summary(found: Collection, archives: [Archive]) -> Text {
   claim last Search.passed_over returned omissions and left_out_line.calls.size == omissions.size
 
   unfinished = found.search.unfinished()
-  var lines = found.search.passed_over().map(omission => left_out_line(omission))
+  passed_over = found.search.passed_over()
+  var lines = passed_over.map(omission => left_out_line(omission))
   lines.append(unfinished.map(position => unfinished_line(found, archives[position], position)))
 
   list = found.search.shortlist
   count = "Found {list.size()} of {list.wanted.with_noun("comparable", "comparables")}."
-  ending =
-    verdict(unfinished.is_empty(), list.size() == list.wanted, found.search.criteria.has_any())
+  is_selective = found.search.criteria.has_any() or not passed_over.is_empty()
+  ending = verdict(unfinished.is_empty(), list.size() == list.wanted, is_selective)
   lines.push("{count} {ending}")
 
   lines.join("\n") + "\n"
 }
 
-table verdict(is_final: Bool, is_full: Bool, has_criteria: Bool) -> Str {
+table verdict(is_final: Bool, is_full: Bool, is_selective: Bool) -> Str {
   false | _     | _     => "The list may be missing sales."
   true  | false | false => "The archives have no more."
   true  | false | true  => "The archives have no more that qualify."
