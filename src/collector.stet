@@ -19,6 +19,7 @@ pub data Job {
   criteria: Criteria,
   wanted: Count,
   max_attempts: Count,
+  allows_last_try: Bool,
   max_idle_pages: Count,
 }
 
@@ -31,6 +32,25 @@ pub data Collection { search: Search, endings: List<Ending> }
 shared port Findings = Search { add_page, could_improve, snapshot }
 
 const page_added = tasks.Notify.new()
+
+// The positions of the archives that have neither ended nor been set aside. One that's had its last
+// try doesn't come back in, so the last tries don't wait for each other.
+type Round { reading: Set<Int> }
+
+shared port FirstRound = Round { leave, is_over }
+
+const first_round_ended = tasks.Notify.new()
+
+fn Round.new(archive_count: Size) -> Round {
+  Round { reading: Set.of(List.filled_by(archive_count, position => position)) }
+}
+
+fn Round.leave(edit self, position: Size) {
+  @reading.swap_remove(position)
+  if @is_over() { first_round_ended.wake_all() }
+}
+
+fn Round.is_over(self) -> Bool { @reading.is_empty() }
 
 pub fn collect(archives: [Archive], job: Job) -> Collection {
   // Every archive is read, once, under its own position.
@@ -46,9 +66,12 @@ pub fn collect(archives: [Archive], job: Job) -> Collection {
 
   claim last Search.snapshot returned found and identical(result.search, found)
 
-  with Findings = Search.new(job.wanted, archives.size, job.criteria) {
+  with Findings = Search.new(job.wanted, archives.size, job.criteria),
+      FirstRound = Round.new(archives.size) {
     endings = tasks.map_index(archives.size, position => {
-      read_while_needed(archives[position], position, job)
+      ending = read_while_needed(archives[position], position, job)
+      FirstRound.leave(position)
+      ending
     })
 
     Collection { search: Findings.snapshot(), endings }
@@ -111,6 +134,7 @@ fn read_archive(archive: Archive, position: Size, job: Job) -> Ending {
 
   var cursor: Cursor? = none, used_cursors = Set<Text>()
   var sent = Set<SaleId>(), idle_pages = 0
+  var has_last_try = job.allows_last_try
   loop {
     invariant fetch_page.calls.size == Findings.add_page.calls.size
     invariant every used in used_cursors { cursor == used or fetch_page(cursor: used) called }
@@ -121,7 +145,10 @@ fn read_archive(archive: Archive, position: Size, job: Job) -> Ending {
       }
     }
 
-    page = fetch_page(archive, position, job, cursor) catch ending { return ending }
+    page = fetch_page(archive, position, job, cursor, edit has_last_try) catch ending {
+      return ending
+    }
+
     if not Findings.add_page(position, page.sales, is_last: page.next is none) {
       return :gave_up("sent sales that aren't newest first")
     }
@@ -176,8 +203,15 @@ spec fn idle_run(pages: [[Sale]]) -> Int {
   if is_idle { idle_run(earlier) + 1 } else { 0 }
 }
 
-// Asks for one page until it comes. Fails with the Ending if there's a reason to stop first.
-fn fetch_page(archive: Archive, position: Size, job: Job, cursor: Cursor?) -> Page {
+// Asks for one page until it comes. Fails with the Ending if there's a reason to stop first. If the
+// attempts run out and the archive still has its last try, that's spent on one more.
+fn fetch_page(
+  archive: Archive,
+  position: Size,
+  job: Job,
+  cursor: Cursor?,
+  edit has_last_try: Bool,
+) -> Page {
   claim Archive.request_page.calls.size <= job.max_attempts
   claim before Archive.request_page(asked, query, place, until) {
     identical(asked, archive)
@@ -229,18 +263,25 @@ fn fetch_page(archive: Archive, position: Size, job: Job, cursor: Cursor?) -> Pa
 
   var attempts = 0
   while Findings.could_improve(position) {
-    invariant Archive.request_page.calls.size == attempts < job.max_attempts
+    invariant Archive.request_page.calls.size == attempts <= job.max_attempts
 
     attempts += 1
+    if attempts > job.max_attempts { tell("Trying {archive.name} one last time") }
+
     match archive.request_page(job.query, cursor, until: job.criteria.window.as_of) {
       :page(page) => return page
       :canceled => fail Ending.canceled
       :lasting(reason) => fail Ending.gave_up(reason)
-      :passing(reason, _) if attempts >= job.max_attempts =>
-        fail Ending.gave_up("{reason}, after {attempts.with_noun("attempt", "attempts")}")
+      :passing(reason, delay) if attempts >= job.max_attempts => {
+        ending = Ending.gave_up("{reason}, after {attempts.with_noun("attempt", "attempts")}")
+        if not has_last_try { fail ending }
+
+        has_last_try = false
+        if not set_aside(archive, position, reason, delay) { fail ending }
+      }
       :passing(reason, delay) => {
         pause = max(delay, backoff.delay_after(attempts, first_pause, longest_pause))
-        io.print_error(printf.replace_control_chars("Retrying {archive.name} in {pause}: {reason}"))
+        tell_of_retry(archive, pause, reason)
         if not wait_out(pause) { fail Ending.canceled }
       }
     }
@@ -248,6 +289,29 @@ fn fetch_page(archive: Archive, position: Size, job: Job, cursor: Cursor?) -> Pa
 
   fail Ending.not_needed
 }
+
+// Waits until the archive's last try is due, which is once the first round and the delay that it
+// asked for are both over. Returns false if it's ruled out or the task is canceled first.
+fn set_aside(archive: Archive, position: Size, reason: Str, delay: Duration) -> Bool {
+  since = Clock.monotonic()
+  FirstRound.leave(position)
+  if not first_round_ended.wait_until(forever, () => FirstRound.is_over()) { return false }
+
+  // The round may have been ended by an interrupt, or by the page that rules this archive out.
+  if tasks.is_canceled() or not Findings.could_improve(position) { return false }
+
+  rest = delay - (Clock.monotonic() - since).round_down(1ms)
+  if rest <= 0s { return true }
+
+  tell_of_retry(archive, rest, reason)
+  wait_out(rest)
+}
+
+fn tell_of_retry(archive: Archive, pause: Duration, reason: Str) {
+  tell("Retrying {archive.name} in {pause}: {reason}")
+}
+
+fn tell(line: Str) { io.print_error(printf.replace_control_chars(line)) }
 
 // Returns false if the task was canceled first.
 fn wait_out(pause: Duration) -> Bool { tasks.sleep(pause) is :woke }

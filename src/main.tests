@@ -27,6 +27,7 @@ data FakeArchive {
   replies: Map<Int, FakeResponse> = Map(),
   asked_at: List<Moment> = [],
   asked_until: List<Text?> = [],
+  asked_for: List<Text?> = [],
 }
 
 shared type FakeArchives { by_name: Map<Text, FakeArchive> = Map() }
@@ -37,6 +38,7 @@ FakeArchives is Peers {
     edit archive = @by_name.get(request.peer) else panic("no such archive")
     archive.asked_at.push(request.at)
     archive.asked_until.push(request.query.get("until"))
+    archive.asked_for.push(request.query.get("cursor"))
     if archive.replies.get(archive.asked_at.size - 1) is some(reply) { return reply }
 
     // A cursor is a page's number and the position of its first sale.
@@ -73,6 +75,11 @@ fn asked_at(name: Str) -> List<Moment> {
 
 fn asked_until(name: Str) -> List<Text?> {
   (Peers.by_name.get(name) else panic("no such archive")).asked_until
+}
+
+// The cursor of each request.
+fn asked_for(name: Str) -> List<Text?> {
+  (Peers.by_name.get(name) else panic("no such archive")).asked_for
 }
 
 // ## Running the command
@@ -966,6 +973,234 @@ test "output that's lost isn't taken for success" {
     process.close_output()
     expect process.wait_for_exit(5s) == 3
     expect process.stderr().contains("output was lost") and process.stderr().contains("Found 1 of")
+  })
+}
+
+// ## The last try
+
+const status_500 = FakeResponse { status: 500 }
+
+// Adds the ticket's archives. Archive a refuses the requests that have these numbers.
+fn add_shaky_and_slow(refused: [Int]) {
+  Peers.by_name["a"] = FakeArchive {
+    sales: [(1, "09"), (2, "07"), (3, "05")].map(
+      ((lot, month)) => glass(lot, "2026-{month}-01", "Vase")
+    ),
+    page_sizes: [1, 1],
+    replies: Map.of(refused, at => (at, status_500)),
+  }
+
+  Peers.by_name["b"] = FakeArchive { sales: [glass(4, "2026-10-01", "Vase")], delay_ms: 2000 }
+}
+
+test "an archive that's set aside is asked again as soon as the others are done, and carries on" {
+  scene(() => {
+    add_shaky_and_slow([1, 2])
+    run = search("--attempts 2 --last-try")
+    expect run.exit_code == 0 and lots(run.stdout) == ["4 b", "1 a", "2 a", "3 a"]
+    expect asked_for("a") == [none, "1-1", "1-1", "1-1", "2-2"]
+    expect 2s <= asked_at("a")[3] - asked_at("b")[0] < 2100ms
+    expect run.stderr.lines() == [
+      "Retrying a in 500ms: responded with status 500",
+      "Trying a one last time",
+      "Found 4 of 10 comparables. The archives have no more.",
+    ]
+  })
+}
+
+test "there's no last try without the option" {
+  scene(() => {
+    add_shaky_and_slow([1, 2])
+    run = search("--attempts 2")
+    expect run.exit_code == 1 and lots(run.stdout) == ["4 b", "1 a"] and asked_at("a").size == 3
+  })
+}
+
+test "an archive that's ruled out while it's set aside gets no last try, and isn't waited for" {
+  scene(() => {
+    add_shaky_and_slow([1, 2])
+    refusal = each(status_500, busy_for(3600))
+    edit a = Peers.by_name.get("a") else panic("it was added")
+    a.replies[2] = refusal
+    start = Clock.now()
+    run = search("--attempts 2 --last-try -n 2")
+    expect Clock.now() - start < 3s
+    expect run.exit_code == 0 and lots(run.stdout) == ["4 b", "1 a"] and asked_at("a").size == 3
+    expect run.stderr.lines() == [
+      "Retrying a in 500ms: responded with status 500",
+      "Found 2 of 2 comparables. No archive has a newer one.",
+    ]
+  })
+}
+
+test "after its last try, an archive has the usual attempts and isn't set aside again" {
+  scene(() => {
+    add_shaky_and_slow([1, 2, 4, 5, 6])
+    run = search("--attempts 2 --last-try")
+    expect run.exit_code == 1 and lots(run.stdout) == ["4 b", "1 a", "2 a"]
+    expect asked_at("a").size == 6
+    expect run.stderr.lines() == [
+      "Retrying a in 500ms: responded with status 500",
+      "Trying a one last time",
+      "Retrying a in 500ms: responded with status 500",
+      "Unfinished: a (read back to 2026-07-01): responded with status 500, after 2 attempts",
+      "Found 3 of 10 comparables. The list may be missing sales.",
+    ]
+  })
+}
+
+test "each archive that can't be reached has one more attempt counted, but only with the option" {
+  scene(() => {
+    (names, options, tries, ending) = each(
+      ("x", "--attempts 1 --last-try", 1, "after 2 attempts"),
+      ("x", "--attempts 2 --last-try", 1, "after 3 attempts"),
+      ("x y", "--attempts 1 --last-try", 1, "after 2 attempts"),
+      ("x", "--attempts 1", 0, "after 1 attempt"),
+    )
+    for name in names.words() {
+      add_archive(name, [9])
+      set_peer(name, :down)
+    }
+
+    run = search(options)
+    expect run.exit_code == 1 and run.stdout == ""
+    for name in names.words() {
+      expect run.stderr.count("Trying {name} one last time\n") == tries
+      expect run.stderr.lines()
+        .any(line => line.starts_with("Unfinished: {name}: ") and line.ends_with(ending))
+    }
+  })
+}
+
+test "a last try that fails ends its archive as a final attempt does" {
+  scene(() => {
+    (reply, reason) = each(
+      (busy_for(3600), "responded with status 429, after 2 attempts"),
+      (FakeResponse { status: 404 }, "responded with status 404"),
+    )
+    add_archive("a", [9], replies: [(0, status_500), (1, reply)])
+    expect search("--attempts 1 --last-try").stderr.lines()[..2]
+      == ["Trying a one last time", "Unfinished: a: {reason}"]
+    expect pauses("a") == [0s]
+  })
+}
+
+test "an archive that ends for any other reason gets no last try" {
+  scene(() => {
+    same_page = FakeResponse { body: `{"sales":[],"next":"again"}` }
+    add_archive("gone", [9], replies: [(0, status_500), (1, FakeResponse { status: 404 })])
+    add_archive("stuck", [], replies: [(0, same_page), (1, same_page)])
+    add_archive("jumbled", [4, 5])
+    add_pages("idle", List.filled(9, []))
+    run = search("--attempts 2 --idle-pages 3 --last-try")
+    expect run.stderr.count("Unfinished: ") == 4 and not run.stderr.contains("Trying")
+    expect ["gone", "stuck", "jumbled", "idle"].map(name => asked_at(name).size) == [2, 2, 1, 3]
+  })
+}
+
+test "the idle pages and the cursors from before a last try still count" {
+  scene(() => {
+    (next, reason) =
+      each(("d", "sent nothing new in 2 pages"), ("c", "its pages go round in a circle"))
+    pages = ["c", next].map(cursor => FakeResponse {
+      body: json.encode(Page { sales: [], next: cursor }),
+    })
+
+    add_archive("a", [], replies: [(0, pages[0]), (1, status_500), (2, pages[1])])
+    expect search("--attempts 1 --idle-pages 2 --last-try").stderr.lines()[..2]
+      == ["Trying a one last time", "Unfinished: a: {reason}"]
+  })
+}
+
+test "the last tries wait for an archive that's being retried, and not for each other" {
+  scene(() => {
+    for name in ["a", "b"] {
+      add_archive(name, [9, 8, 7], delay_ms: 5000, replies: [(0, status_500), (1, status_500)])
+    }
+
+    add_archive("busy", [6], replies: [(0, busy_for(30))])
+    expect search("--attempts 2 --last-try").exit_code == 0
+    for name in ["a", "b"] { expect 0s <= asked_at(name)[2] - asked_at("busy")[1] < 100ms }
+  })
+}
+
+test "a last try waits for what's left of its archive's delay, and holds up no other" {
+  scene(() => {
+    (seconds, is_left) = each((2, false), (6, true), (120, true))
+    add_archive("busy", [9], replies: [(0, busy_for(seconds))])
+    add_archive("shaky", [8, 7, 6], delay_ms: 3000, replies: [(0, status_500)])
+    add_archive("slow", [5], delay_ms: 5000)
+    run = search("--attempts 1 --last-try")
+    expect run.exit_code == 0 and days(run.stdout) == [9, 8, 7, 6, 5]
+
+    due = max(1s * seconds, 5s)
+    expect 1s * seconds <= asked_at("busy")[1] - asked_at("busy")[0] < due + 100ms
+    expect 5s <= asked_at("shaky")[1] - asked_at("slow")[0] < 5100ms
+    expect run.stderr.contains("Retrying busy in ") == is_left
+  })
+}
+
+test "a wait for the rest of a delay is cut short if another's last try rules the archive out" {
+  scene(() => {
+    add_archive("old", [3, 2, 1], replies: [(1, busy_for(3600))])
+    add_archive("new", [9, 8, 7], delay_ms: 1000, replies: [(0, status_500)])
+    start = Clock.now()
+    run = search("-n 3 --attempts 1 --last-try")
+    expect Clock.now() - start < 3s and asked_at("old").size == 2
+    expect run.exit_code == 0 and days(run.stdout) == [9, 8, 7]
+    expect not run.stderr.contains("Trying old")
+  })
+}
+
+test "after an interrupt, an archive that's still set aside is named with what put it there" {
+  scene(() => {
+    // It's set aside before or after the other archive in the order of the tasks.
+    for name in each(["a", "slow"], ["slow", "a"]) {
+      add_archive(
+        name,
+        [9],
+        delay_ms: 9000,
+        replies: if name == "a" { [(0, status_500)] } else { [] },
+      )
+    }
+
+    process = start_command(arguments("--attempts 1 --last-try"))
+    wait(2s)
+    process.signal(:int)
+    expect process.wait_for_exit(1s) == 130 and asked_at("a").size == 1
+    expect process.stderr().lines().sorted() == [
+      "Found 0 of 10 comparables. The list may be missing sales.",
+      "Unfinished: a: responded with status 500, after 1 attempt",
+      "Unfinished: slow: interrupted",
+    ]
+  })
+}
+
+test "an archive is still set aside while its delay runs, but not once its last try is made" {
+  scene(() => {
+    (refusal, line, reason) = each(
+      (
+        busy_for(60),
+        "Retrying a in 60s: responded with status 429",
+        "responded with status 429, after 1 attempt",
+      ),
+      (status_500, "Trying a one last time", "interrupted"),
+    )
+    add_archive("a", [9], delay_ms: 9000, replies: [(0, refusal)])
+    process = start_command(arguments("--attempts 1 --last-try"))
+    wait(2s)
+    process.signal(:int)
+    expect process.wait_for_exit(1s) == 130
+    expect process.stderr().lines()[..2] == [line, "Unfinished: a: {reason}"]
+  })
+}
+
+test "the line about a last try can't add a line or control the terminal" {
+  scene(() => {
+    address = peer_address("north")
+    set_peer("north", :status(503))
+    run = run_command("vase --attempts 1 --last-try -a 'a\nb\u{1b}[2J={address}'")
+    expect run.stderr.lines()[0] == "Trying a\u{fffd}b\u{fffd}[2J one last time"
   })
 }
 
