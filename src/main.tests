@@ -1240,6 +1240,81 @@ test "the list is the same however the pages are cut, and whichever archives are
   })
 }
 
+// The cursor of each request that an archive gets if it's never ruled out, the number of the one
+// that's its last try, and how many of its pages come.
+fn requests_due(pages: Int, refused: [Int], attempts: Int) -> (List<Text?>, Int?, Int) {
+  var cursors = List<Text?>(), last_try: Int? = none, page = 0, failures = 0
+  while page < pages {
+    is_refused = refused.has(cursors.size)
+    cursors.push(if page == 0 { none } else { "{page}-{page_size * page}" })
+    if not is_refused {
+      page += 1
+      failures = 0
+      continue
+    }
+
+    failures += 1
+    if failures < attempts { continue }
+    if last_try is not none { break }
+    last_try = cursors.size
+  }
+
+  (cursors, last_try, page)
+}
+
+test "with last tries, the requests and the list are the model's, whoever is slow or refuses" (
+  a: [(Day, Lot)],
+  b: [(Day, Lot)],
+  c: [(Day, Lot)],
+) {
+  scene(() => {
+    stocks = [stock(a), stock(b), stock(c)]
+    for position, sales in stocks {
+      refused = List.filled_by(Sim.below(6), _ => Sim.below(6))
+      Peers.by_name["a{position}"] = FakeArchive {
+        sales,
+        delay_ms: Sim.below(3000),
+        replies: Map.of(refused, at => (at, busy_for(at))),
+      }
+    }
+
+    wanted = 1 + Sim.below(20)
+    attempts = 1 + Sim.below(2)
+    limits = "--attempts {attempts} --idle-pages {a.size + b.size + c.size + 1}"
+    run = search("-n {wanted} {limits} --last-try")
+
+    var sent = List<List<Sale>>(), usual = List<Moment>(), last_tries = List<Moment>()
+    for name, archive in Peers.by_name {
+      pages = max(archive.sales.size.ceil_div(page_size), 1)
+      (cursors, last_try, pages_sent) = requests_due(pages, archive.replies.keys(), attempts)
+      sent.push(archive.sales.first_items(page_size * pages_sent))
+
+      // It may be ruled out at any point, but then it isn't unfinished.
+      times = archive.asked_at
+      expect archive.asked_for == cursors.first_items(times.size)
+      if run.stderr.contains("Unfinished: {name}") { expect times.size == cursors.size }
+
+      for at in 1..times.size {
+        if archive.replies.has(at - 1) { expect times[at] - times[at - 1] >= 1s * (at - 1) }
+      }
+
+      usual.extend(times.first_items(last_try else times.size))
+      tries = run.stderr.count("Trying {name} one last time")
+      if last_try is some(at) and at < times.size {
+        expect tries == 1
+        last_tries.push(times[at])
+      } else {
+        expect tries == 0
+      }
+    }
+
+    expect last_tries.all(last => usual.all(other => other <= last))
+    expect printed(run.stdout) == newest_of_all(sent, wanted).map(as_printed)
+    expect run.exit_code == if run.stderr.contains("Unfinished") { 1 } else { 0 }
+    expect run.exit_code == 1 or newest_of_all(sent, wanted) == newest_of_all(stocks, wanted)
+  })
+}
+
 test "whenever it's interrupted, it prints what it had, and names each archive that has better" (
   a: [(Day, Lot)],
   b: [(Day, Lot)],
@@ -1283,7 +1358,7 @@ test "whatever fails, a sale is only missing if its archive is named" {
     for position, sales in stocks { Peers.by_name["a{position}"] = FakeArchive { sales } }
 
     // A command that's killed has no chance to print.
-    command = arguments("-n 7 --attempts {each(1, 3)}")
+    command = arguments("-n 7 --attempts {each("1", "3", "1 --last-try")}")
     run = simulate(except: [:crash, :power_loss], () => run_command(command))
 
     // The faults include a table or a summary that can't be written.

@@ -62,11 +62,13 @@ class Archives(http.server.BaseHTTPRequestHandler):
 
         if start < len(prepared.get(name, [])):
             self.reply(200, prepared[name][start], {})
-        elif name == "busy" and len(asked_at[name]) == 2:
+        elif name in ["busy", "resting"] and len(asked_at[name]) == 2:
             self.reply(429, b"", {"Retry-After": "2"})
         elif name in BROKEN_REFUSALS and len(asked_at[name]) == 1:
             status, headers, body = BROKEN_REFUSALS[name]
             self.reply(status, body, {"Retry-After": "2", **headers})
+        elif name.startswith("shaky") and len(asked_at[name]) == 2:
+            self.reply(500, b"", {})
         elif name == "garbled":
             self.reply(429, b"", {"Retry-After": "bientôt"})  # Python sends this as Latin-1.
         elif name == "ailing" and start > 0:
@@ -183,6 +185,18 @@ def test_attempts_with_hang_ups():
     _, *attempts = asked_at["ailing"]
     assert process.returncode == 1 and len(attempts) == 3, (len(attempts), messages)
     assert attempts[1] - attempts[0] >= 0.5 and attempts[2] - attempts[1] >= 1
+
+
+def test_last_tries(count=30_000):
+    names = ["resting"] + [f"shaky{number}" for number in range(99)]
+    process = start(names, "-n", str(count), "--attempts", "1", "--last-try", "--timeout", "60s")
+    table, messages = finish(process)
+    assert process.returncode == 0 and messages.count("Trying ") == 100, messages
+    assert asked_at["resting"][2] - asked_at["resting"][1] >= 2
+
+    expected = [[str(day * 10 + lot), name]
+                for day in range(count // 1000) for name in names for lot in range(10)]
+    assert [line.split()[-2:] for line in table.splitlines()] == expected
 
 
 def test_endless_archive():
@@ -304,6 +318,7 @@ test_delay()
 test_delay_with_broken_body()
 test_delay_that_is_not_utf8()
 test_attempts_with_hang_ups()
+test_last_tries()
 test_endless_archive()
 test_interrupt()
 test_interrupt_after_large_pages()
