@@ -120,6 +120,12 @@ fn read_archive(archive: Archive, position: Size, job: Job) -> Ending {
   // No page is asked for once the idle pages in a row have reached the limit.
   claim before fetch_page(_, _, _, _) { idle_run(pages_taken()) < job.max_idle_pages }
 
+  // It has one last try over all of its pages, and none unless the job allows it.
+  claim set_aside.calls.size <= Int(job.allows_last_try)
+  claim before fetch_page(has_last_try: is_unspent) {
+    is_unspent == (job.allows_last_try and set_aside never called)
+  }
+
   // It goes on until there's a reason to stop, however many pages there are.
   claim fetch_page failed result or match result {
     :not_needed =>
@@ -137,6 +143,7 @@ fn read_archive(archive: Archive, position: Size, job: Job) -> Ending {
   var has_last_try = job.allows_last_try
   loop {
     invariant fetch_page.calls.size == Findings.add_page.calls.size
+    invariant set_aside.calls.size + Int(has_last_try) == Int(job.allows_last_try)
     invariant every used in used_cursors { cursor == used or fetch_page(cursor: used) called }
     invariant idle_pages == idle_run(pages_taken()) < job.max_idle_pages
     invariant every id: SaleId {
@@ -212,12 +219,22 @@ fn fetch_page(
   cursor: Cursor?,
   edit has_last_try: Bool,
 ) -> Page {
-  claim Archive.request_page.calls.size <= job.max_attempts
+  claim Archive.request_page.calls.size <= job.max_attempts + Int(old has_last_try)
   claim before Archive.request_page(asked, query, place, until) {
     identical(asked, archive)
       and query == job.query
       and place == cursor
       and until == job.criteria.window.as_of
+  }
+
+  // Being set aside spends the last try, and only follows a final attempt that may work again.
+  claim set_aside.calls.size <= Int(old has_last_try)
+  claim has_last_try == (old has_last_try and set_aside never called)
+  claim before set_aside(_, at, _, delay) {
+    at == position
+      and Archive.request_page.calls.size == job.max_attempts
+      and last Archive.request_page returned :passing(_, asked)
+      and delay == asked
   }
 
   // A page that comes is returned, and nothing else is.
@@ -232,7 +249,8 @@ fn fetch_page(
     match ending {
       :not_needed => last Findings.could_improve(position) returned false
       :gave_up(_) => last Archive.request_page returned :lasting(_)
-        or Archive.request_page.calls.size == job.max_attempts
+        or Archive.request_page.calls.size == job.max_attempts + Int(old has_last_try)
+        or last set_aside returned false
       :canceled => last Archive.request_page returned :canceled or last wait_out returned false
     }
   }
@@ -240,20 +258,28 @@ fn fetch_page(
   // Each attempt follows a check of its own that the archive still matters.
   claim before Archive.request_page(_, _, _, _) {
     last Findings.could_improve(position) returned true
-      and Findings.could_improve.calls.size == Archive.request_page.calls.size + 1
+      and Findings.could_improve.calls.size
+        == Archive.request_page.calls.size + set_aside.calls.size + 1
   }
 
-  // Each retry follows a whole wait of its own, for at least as long as the archive asked.
+  // Each retry follows a whole wait of its own, for at least as long as the archive asked. For a
+  // last try, that's the time for which it was set aside.
   claim before Archive.request_page(_, _, _, _) {
-    wait_out.calls.size == Archive.request_page.calls.size
-      and if last Archive.request_page returned :passing(_, delay) {
-        last wait_out(pause) returned true and pause >= delay
-      }
+    if Archive.request_page.calls.size < job.max_attempts {
+      wait_out.calls.size == Archive.request_page.calls.size
+        and if last Archive.request_page returned :passing(_, delay) {
+          last wait_out(pause) returned true and pause >= delay
+        }
+    } else {
+      last set_aside returned true
+    }
   }
 
-  // No pause is longer than README.md's 8 s, unless the archive asked for just that long.
+  // No pause between the usual attempts is longer than README.md's 8 s, unless the archive asked
+  // for just that long. `set_aside` limits the one before a last try.
   claim before wait_out(pause) {
-    last Archive.request_page returned :passing(_, delay) and (pause <= 8s or pause == delay)
+    last Archive.request_page returned :passing(_, delay)
+      and (pause <= 8s or pause == delay or Archive.request_page.calls.size == job.max_attempts)
   }
 
   // What an archive said can't add a line, or reach the terminal's controls.
@@ -264,6 +290,9 @@ fn fetch_page(
   var attempts = 0
   while Findings.could_improve(position) {
     invariant Archive.request_page.calls.size == attempts <= job.max_attempts
+    invariant set_aside.calls.size == Int(attempts == job.max_attempts)
+    invariant Findings.could_improve.calls.size == attempts + set_aside.calls.size
+    invariant set_aside.calls.size + Int(has_last_try) == Int(old has_last_try)
 
     attempts += 1
     if attempts > job.max_attempts { tell("Trying {archive.name} one last time") }
@@ -293,18 +322,51 @@ fn fetch_page(
 // Waits until the archive's last try is due, which is once the first round and the delay that it
 // asked for are both over. Returns false if it's ruled out or the task is canceled first.
 fn set_aside(archive: Archive, position: Size, reason: Str, delay: Duration) -> Bool {
+  // The time that has passed and any wait that follows cover the delay, and the wait is no longer
+  // than the delay. The prover doesn't know that this clock never goes back.
+  claim if result {
+    time_passed() is some(passed)
+      and if 0s <= passed < delay {
+        last wait_out(pause) returned true and passed + pause >= delay
+      }
+  }
+
+  claim before wait_out(pause) {
+    time_passed() is some(passed) and (passed < 0s or pause <= delay)
+  }
+
+  // The last try is only withheld if the archive is ruled out, or a wait is canceled.
+  claim result
+    or last Findings.could_improve(position) returned false
+    or last wait_for_first_round returned false
+    or last wait_out returned false
+
   since = Clock.monotonic()
   FirstRound.leave(position)
-  if not first_round_ended.wait_until(forever, () => FirstRound.is_over()) { return false }
 
-  // The round may have been ended by an interrupt, or by the page that rules this archive out.
-  if tasks.is_canceled() or not Findings.could_improve(position) { return false }
+  // The page that ends the round may be the one that rules this archive out.
+  if not wait_for_first_round() or not Findings.could_improve(position) { return false }
 
   rest = delay - (Clock.monotonic() - since).round_down(1ms)
   if rest <= 0s { return true }
 
   tell_of_retry(archive, rest, reason)
   wait_out(rest)
+}
+
+// The time between the clock's two readings.
+spec fn time_passed() -> Duration? {
+  readings = Clock.monotonic.calls
+  if readings.size == 2 and readings[0].result is some(start) and readings[1].result is some(end) {
+    end - start
+  } else {
+    none
+  }
+}
+
+// Returns false if the task was canceled, even though an interrupt also ends the round.
+fn wait_for_first_round() -> Bool {
+  first_round_ended.wait_until(forever, () => FirstRound.is_over()) and not tasks.is_canceled()
 }
 
 fn tell_of_retry(archive: Archive, pause: Duration, reason: Str) {

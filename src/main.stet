@@ -104,6 +104,7 @@ fn main() -> u8 {
       and job.criteria.without == options.without.map(typed => Phrase.new(typed))
       and job.wanted == options.count
       and job.max_attempts == options.attempts
+      and job.allows_last_try == options.last_try
       and job.max_idle_pages == options.idle_pages
       and archives.size == options.archives.size
   }
