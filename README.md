@@ -28,6 +28,11 @@ It prints the sales to standard output, and the rest to standard error:
   first copy that qualifies is shown, in the order that the archives are named.
 - **Retries.** A page gets 5 attempts (`--attempts`) of 10 s each (`--timeout`). The pause between
   them doubles from 0.5 s to 8 s, or is as long as the archive asks, if that's longer.
+- **A last try.** With `--last-try`, an archive that uses up a page's attempts is set aside. Once no
+  archive is being read or retried, each one that's set aside and could still improve the list is
+  asked for that page once more, after a line such as `Trying busy one last time`. There's no pause
+  first, except for what's left of a delay that the archive asked for. If the page comes, the
+  archive carries on as usual, but isn't set aside again. If not, that was its final attempt.
 - **Idle pages** have no sale that their archive hadn't already sent, by the rule for duplicates.
   After 100 in a row (`--idle-pages`), the archive counts as failed, unless that was its last page.
   A new sale starts the count again, even if it gets no place on the list. A failed attempt doesn't.
@@ -67,7 +72,8 @@ A sale gets one line if it isn't on the list, and a left-out copy of it is in th
 before the list's last sale. If the list is short, any left-out copy in the window is enough. The
 lines are in the list's order, and each describes the first such copy. The reason is the first that
 applies of `struck`, `unsold` and `has "WORDS"`. If the search stops early, the record covers what
-was read.
+was read. If there's a `Left out` line, or one of the four options was given, the summary of a final
+list says `that qualifies` or `that qualify`.
 
 ## The archives' interface
 `GET URL/sales?q=SEARCH` returns the first page of matching sales, newest first:
@@ -120,31 +126,42 @@ gets the usual pause. In both cases the archive may be asked again sooner than i
 
 **Paging:**
 - Each archive is read once, from its first page, and each later page is asked for by the cursor of
-  the one before. Each page that's accepted is taken in whole, unless it's out of order. Building
-  the URL, with its `until`, and decoding and accepting the reply, are only tested.
+  the one before, even after a last try. Each page that's accepted is taken in whole, unless it's
+  out of order. Building the URL, with its `until`, and decoding and accepting the reply, are only
+  tested.
 - No archive is asked for another page once its idle pages in a row have reached the limit.
 - However many pages there are, reading only stops when the archive is ruled out, sends its last
-  page, fails for good, uses up a page's attempts, breaks the order, repeats a cursor or reaches the
-  limit of idle pages, or when its task is canceled. Which failures are for good is only tested. So
-  is that only an interrupt, or being ruled out, cancels a task.
+  page, fails for good, uses up a page's attempts with no last try left, breaks the order, repeats a
+  cursor or reaches the limit of idle pages, or when its task is canceled. Which failures are for
+  good is only tested. So is that only an interrupt, or being ruled out, cancels a task or ends the
+  wait for a last try early.
 
 **Retries:**
 - Each attempt at a page follows a check that its archive isn't ruled out, and there are no more
-  attempts than the limit. The HTTP client is set not to retry or to reuse a connection, and nothing
-  else uses the network. That an attempt is then just one request is only tested.
+  attempts than the limit, apart from a last try. The HTTP client is set not to retry or to reuse a
+  connection, and nothing else uses the network. That an attempt is then just one request is only
+  tested.
 - Each Retry-After line of a refusal is taken in full, or as 60 s if it isn't blank and no delay is
   read in it. A date in it is measured from the reply's Date, or else from when the reply is read.
   Parsing those headers is only tested, including the forms with `s`, `UTC` and `+0000`. So are
   splitting several that share a line, and that the client hands them over when the body is broken.
-- Each retry follows a wait for at least that delay, and for no more than 8 s unless the delay is
+- Each usual retry follows a wait for at least that delay, and for no more than 8 s unless the delay is
   longer. That the pause doubles, and that a wait really takes so long, are only tested.
+
+**Last tries:**
+- An archive has at most one in a search, and none without `--last-try`. It's for the page whose
+  attempts ran out, and never follows a failure that's for good.
+- It isn't made until the delay that the final attempt asked for has passed, provided that the
+  monotonic clock doesn't go back.
+- That it waits for the other archives, and is made as soon as they and that delay allow, is only
+  tested. So are its `Trying` line, and the reason that's given after an interrupt.
 
 **What's printed:**
 - As many rows are made as the list has sales, and as many `Left out` lines as the record has. A
   line is made for each unfinished archive. What they say, their order, their layout and that they
   reach the output are only tested.
-- A `Retrying`, `Left out` or `Unfinished:` line has no line break or other ASCII control character.
-  Other controls, and those in the table, are only tested.
+- A `Retrying`, `Trying`, `Left out` or `Unfinished:` line has no line break or other ASCII control
+  character. Other controls, and those in the table, are only tested.
 - Once the results are printed, the exit code that's chosen is 0 only if no archive is unfinished
   and no write failed. That the program exits with it is only tested.
 
@@ -159,7 +176,7 @@ The tests run the whole command against fake archives that are slow, busy or bro
 their pages anywhere. They interrupt it and make its calls fail, and compare it with a model that
 reads everything. test/run.py runs the built program on real sockets, with refusals whose bodies are
 broken, hang-ups, https (for which it needs `openssl`), a page that's too large, a real Ctrl-C,
-pages of 100,000 sales and a record of 40,000 lines.
+pages of 100,000 sales, a record of 40,000 lines and 100 last tries in one search.
 
 ### Checked at run time
 That each archive's sales really are newest first, as far as they're read, that each page keeps to
