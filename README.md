@@ -145,8 +145,8 @@ gets the usual pause. In both cases the archive may be asked again sooner than i
   read in it. A date in it is measured from the reply's Date, or else from when the reply is read.
   Parsing those headers is only tested, including the forms with `s`, `UTC` and `+0000`. So are
   splitting several that share a line, and that the client hands them over when the body is broken.
-- Each usual retry follows a wait for at least that delay, and for no more than 8 s unless the delay is
-  longer. That the pause doubles, and that a wait really takes so long, are only tested.
+- Each usual retry follows a wait for at least that delay, and for no more than 8 s unless the delay
+  is longer. That the pause doubles, and that a wait really takes so long, are only tested.
 
 **Last tries:**
 - An archive has at most one in a search, and none without `--last-try`. It's for the page whose
