@@ -98,13 +98,16 @@ gets the usual pause. In both cases the archive may be asked again sooner than i
 
 ## What's proved, and what's tested
 ### Proved
+A page is *taken in* once it has come, been decoded and been found to be in order.
+
 **The list,** for any pages in any order:
 - It's newest first, with ties in the order of the archives. It's no longer than was asked for, and
-  has no sale twice.
-- It holds only sales from the pages that were taken in, and only those that qualify. One of those
-  is only missing if the list has a copy of it, or is full of sales that rank at least as high. That
-  a tie within one archive keeps that archive's order is only tested. So are finding the words in a
-  title, and working out the text that a `--strike` has to match.
+  has no sale twice. Copies whose house, auction or lot differ at all, even invisibly, count as
+  different sales.
+- It holds only sales that were taken in and that qualify. Such a sale is only missing if the list
+  has another copy of it, or is full of sales that come before it or tie with it.
+- That a tie within one archive keeps that archive's order is only tested. So are finding the words
+  in a title, and working out the text that a `--strike` has to match.
 
 **The record,** for any pages in any order:
 - Each sale in the window that was taken in is on the list or in the record, unless the list is full
@@ -117,10 +120,10 @@ gets the usual pause. In both cases the archive may be asked again sooner than i
 
 **Dropping an archive:**
 - An archive is only ruled out once it has sent its last page, or its dates are past `--since`, or
-  the list is full and no sale in the window that it may still have could pass any on it.
-- Once it has shown a date, it's only kept while that date isn't before `--since` and ranks high
-  enough for a place, or if it has broken the order. With `--as-of`, none is kept unless a sale of
-  its own on that day would rank high enough.
+  the list is full and nothing that it may still have in the window could get a place.
+- An archive that has kept to the order is ruled out as soon as the last date that it sent is before
+  `--since`, or another sale of its own on that date would get no place. With `--as-of`, any archive
+  is ruled out once a sale of its own on that day would get no place.
 - The archives that count as unfinished are exactly those that aren't ruled out. So no other can
   have a better sale in the window that it hasn't sent, if it keeps to the order.
 
@@ -145,15 +148,16 @@ gets the usual pause. In both cases the archive may be asked again sooner than i
   read in it. A date in it is measured from the reply's Date, or else from when the reply is read.
   Parsing those headers is only tested, including the forms with `s`, `UTC` and `+0000`. So are
   splitting several that share a line, and that the client hands them over when the body is broken.
-- Each usual retry follows a wait for at least that delay, and for no more than 8 s unless the delay
-  is longer. That the pause doubles, and that a wait really takes so long, are only tested.
+- The pause that's chosen before each usual retry is at least that delay, and no more than 8 s
+  unless the delay is longer. Before a last try, it covers whatever is left of the delay, provided
+  that the monotonic clock doesn't go back.
+- That the program really waits as long as it chose to, before a retry or a last try, is only
+  tested. So is that the pause doubles.
 
 **Last tries:**
 - An archive has at most one in a search, and none without `--last-try`. It's for the page whose
   attempts ran out, and never follows a failure that's for good.
-- It isn't made until the delay that the final attempt asked for has passed, provided that the
-  monotonic clock doesn't go back.
-- That it waits for the other archives, and is made as soon as they and that delay allow, is only
+- That it waits for the other archives, and is made as soon as they and its own delay allow, is only
   tested. So are its `Trying` line, and the reason that's given after an interrupt.
 
 **What's printed:**
@@ -163,7 +167,8 @@ gets the usual pause. In both cases the archive may be asked again sooner than i
 - A `Retrying`, `Trying`, `Left out` or `Unfinished:` line has no line break or other ASCII control
   character. Other controls, and those in the table, are only tested.
 - Once the results are printed, the exit code that's chosen is 0 only if no archive is unfinished
-  and no write failed. That the program exits with it is only tested.
+  and no write of the results failed. That leaves out `Retrying` and `Trying` lines. That the
+  program exits with that code is only tested.
 
 A proof about what a call returns doesn't say that it does return, or that it can't panic.
 
