@@ -769,6 +769,47 @@ test "a sale that's left out can't add a line or control the terminal" {
   })
 }
 
+// ## Names that read the same
+
+fn drouot(house: Str = "Hôtel Drouot", lot: Str = "41a") -> Sale {
+  Sale { ..glass(41, "2026-11-20", "Vase"), house, lot }
+}
+
+fn drouot_copies() -> List<Sale> {
+  [
+    drouot("Ho\u{302}tel Drouot"),
+    drouot("Hôtel\u{a0}Drouot"),
+    drouot("Hôtel Drouot "),
+    drouot("Hôtel Drouot\t"),
+    drouot("Hôtel Drouot\u{200e}"),
+    drouot("HÔTEL DROUOT"),
+    drouot(lot: "41 A"),
+  ]
+}
+
+// Archive a has lot 41a and an older sale, and b has just this one.
+fn add_drouot_archives(other: Sale) {
+  Peers.by_name["a"] = FakeArchive { sales: [drouot(), glass(7, "2026-01-01", "Vase")] }
+  Peers.by_name["b"] = FakeArchive { sales: [other] }
+}
+
+test "copies whose names read the same take one place" {
+  scene(() => {
+    add_drouot_archives(each(drouot_copies()))
+    run = search("-n 2")
+    expect run.exit_code == 0 and lots(run.stdout) == ["41a a", "7 a"]
+    expect run.stdout.contains("  Hôtel Drouot, Glass, lot 41a  ")
+  })
+}
+
+test "an accent or a hyphen still makes another sale" {
+  scene(() => {
+    add_drouot_archives(drouot(each("Hotel Drouot", "Hôtel-Drouot")))
+    run = search("-n 2")
+    expect run.exit_code == 0 and lots(run.stdout) == ["41a a", "41a b"]
+  })
+}
+
 // ## Retries
 
 fn busy_for(seconds: Int) -> FakeResponse {
