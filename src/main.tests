@@ -370,8 +370,22 @@ test "an archive that can't be reached gets its attempts, whatever the limit on 
   })
 }
 
+// Ways to write the names of a sale that all read the same. `label` is what's printed before the
+// lot's number.
+table Spelling | house: Str     | auction: Str | before_lot: Str | label: Str {
+  usual        | "Harlow"       | "A1"         | ""              | "Harlow, A1, lot "
+  other_case   | "HARLOW"       | "a1"         | ""              | "HARLOW, a1, lot "
+  spaced       | "Harlow "      | "A 1"        | " "             | "Harlow , A 1, lot  "
+  invisible    | "Har\u{ad}low" | "A1\u{200e}" | "\u{200f}"      | "Har\u{ad}low, A1, lot "
+  control      | "Harlow"       | "A\u{1b}1"   | "\t "           | "Harlow, A\u{fffd}1, lot \u{fffd} "
+}
+
+fn Spelling.sale(self, day: Int, lot: Int) -> Sale {
+  Sale { ..sale(day, lot), house: @house, auction: @auction, lot: "{@before_lot}{lot}" }
+}
+
 // A page's lots, which are all of one day, and whether the first attempt at it fails.
-data Turn { lots: List<Lot>, fails_first: Bool }
+data Turn { lots: List<Lot>, spelling: Spelling, fails_first: Bool }
 
 test "an archive is asked until its idle pages in a row reach the limit, and no longer" (
   turns: [Turn],
@@ -382,11 +396,12 @@ test "an archive is asked until its idle pages in a row reach the limit, and no 
 
     limit = 1 + Sim.below(4)
     var replies = List<FakeResponse>(), sent = Set<Int>(), idle = 0, requests: Int? = none
-    for at, Turn { lots, fails_first } in turns {
+    for at, Turn { lots, spelling, fails_first } in turns {
       if fails_first { replies.push(FakeResponse { status: 500 }) }
 
-      // A sale isn't new just because it's worded or priced in another way.
-      sales = lots.map(lot => Sale { ..sale(5, lot), title: "Vase {at}", currency: "C{at}" })
+      // A sale isn't new just because it's spelled, worded or priced in another way.
+      sales =
+        lots.map(lot => Sale { ..spelling.sale(5, lot), title: "Vase {at}", currency: "C{at}" })
       replies.push(FakeResponse { body: json.encode(Page { sales, next: "c{at}" }), delay_ms: 100 })
       idle = if lots.all(lot => sent.has(lot)) { idle + 1 } else { 0 }
       for lot in lots { sent.add(lot) }
@@ -1430,7 +1445,7 @@ test "a summary that's lost isn't taken for one that was given" {
 // ## Choosing sales, against the model
 
 // One archive's copy of a sale. Most should qualify, so that lists fill up.
-data Copied { day: Day, lot: Lot, kind: Kind }
+data Copied { day: Day, lot: Lot, kind: Kind, spelling: Spelling }
 
 table Kind  | title: Str         | is_sold: Bool | is_after: Bool {
   plain     | "Vase"             | true          | false
@@ -1455,13 +1470,13 @@ fn Choices.options(self) -> Text {
 }
 
 fn Choices.reason(self, copied: Copied) -> Str? {
-  if @strike == (copied.day, copied.lot) { return "struck" }
+  if @strike == (copied.day, copied.lot) and copied.spelling is :usual { return "struck" }
   if not copied.kind.is_sold { return "unsold" }
   if @has_without and copied.kind.is_after { `has "after"` } else { none }
 }
 
 fn Copied.as_sale(self) -> Sale {
-  one = Sale { ..sale(@day, @lot), title: @kind.title }
+  one = Sale { ..@spelling.sale(@day, @lot), title: @kind.title }
   if @kind.is_sold { one } else { unsold(one) }
 }
 
@@ -1473,12 +1488,12 @@ fn sift(stocks: [List<Copied>], choices: Choices, wanted: Int) -> (List<Text>, L
 
   var list = Map<(Int, Int), Text>(), lines = Map<(Int, Int), Text>()
   for (archive, copied) in all.sorted_by(((_, copied)) => -copied.day) {
-    Copied { day, lot, kind } = copied
+    Copied { day, lot, kind, spelling } = copied
     if list.size == wanted { break }
     if day < (choices.since else 1) or day > (choices.as_of else 4) { continue }
 
     if choices.reason(copied) is some(reason) {
-      line = "Left out ({reason}): 2026-01-0{day} Harlow, A1, lot {lot}: {kind.title}"
+      line = "Left out ({reason}): 2026-01-0{day} {spelling.label}{lot}: {kind.title}"
       _ = lines.get_or_insert((day, lot), line)
     } else {
       _ = list.get_or_insert((day, lot), "2026-01-0{day} {lot} a{archive}")

@@ -1,6 +1,7 @@
 // The best sales that have been seen so far. This decides ties and duplicates.
 import sorted { SortedMap }
 import time
+import ./readings { Reading }
 import ./sales { Sale, SaleId }
 
 pub type Count = Int where it >= 1, "has to be at least 1"
@@ -49,7 +50,10 @@ pub type Shortlist {
 
 // What README.md calls a duplicate. This is kept apart from `Sale.id`, which it checks.
 pub spec fn is_one_lot(a: Sale, b: Sale) -> Bool {
-  a.date == b.date and a.house == b.house and a.auction == b.auction and a.lot == b.lot
+  a.date == b.date
+    and Reading.of(a.house) == Reading.of(b.house)
+    and Reading.of(a.auction) == Reading.of(b.auction)
+    and Reading.of(a.lot) == Reading.of(b.lot)
 }
 
 pub fn Shortlist.new(wanted: Count) -> Shortlist {
