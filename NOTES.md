@@ -12,7 +12,7 @@
 1. I get the newest sales that qualify, newest first, as many as I asked for if there are that many,
    and none that doesn't. A sale qualifies if it's in the window, and isn't struck, unsold or left
    out by `--without`.
-2. No sale is listed twice, even if several archives have it.
+2. No sale is listed twice under names that read the same, even if several archives have it.
 3. An archive is never dropped while it could still improve my results, unless it fails. Reaching
    the limit of idle pages counts as failing.
 4. An archive isn't asked again, or waited for, once the dates show that it can't.
@@ -71,6 +71,7 @@
   every sale that prints the same. Spaces alone after its date are a wrong command line.
 - In a word, an accent or a vowel sign belongs to the letter before it, whether the two are written
   as one character or not. Signs such as ² and ½ aren't digits.
+- The few private-use characters that the table prints as U+FFFD count as U+FFFD in a name.
 - Case is ignored by Unicode's default rules, so ß matches SS, but Turkish ı doesn't match I.
 - A `Left out` line replaces control characters as the table does, even in the words that I typed.
 - The summary of a final list says `that qualifies` or `that qualify` if there's a `Left out` line,

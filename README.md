@@ -24,8 +24,12 @@ It prints the sales to standard output, and the rest to standard error:
 
 - **Ties** on a date go to the archive that's named first, and then by that archive's own order. So
   the list doesn't depend on which archive answers first.
-- **Duplicates** have exactly the same date, house, auction and lot. They take one place, and the
-  first copy that qualifies is shown, in the order that the archives are named.
+- **Duplicates** are sales of one date whose house, auction and lot each *read the same*. They take
+  one place, and the first copy that qualifies is shown, in the order that the archives are named.
+- **Reading the same** ignores case, how an accent is encoded, all white space, *invisible*
+  characters (Unicode's default ignorable ones), control characters and U+FFFD. Accents, punctuation
+  and other spellings still count, so one lot is listed twice if one archive has `Hôtel Drouot`, and
+  another `Hotel Drouot` or `Hôtel-Drouot`.
 - **Retries.** A page gets 5 attempts (`--attempts`) of 10 s each (`--timeout`). The pause between
   them doubles from 0.5 s to 8 s, or is as long as the archive asks, if that's longer.
 - **A last try.** With `--last-try`, an archive that uses up a page's attempts is set aside. Once no

@@ -1,6 +1,7 @@
 // An auction sale, as every archive describes it.
 import json { Json }
 import time
+import ./readings { Reading }
 
 pub type Name = Text where not it.is_blank(), "can't be blank"
 pub type Price = Decimal(2) where it >= 0, "can't be negative"
@@ -17,10 +18,15 @@ pub data Sale is Json {
 
 // What two copies of a sale have in common. Archives word titles and convert prices in their own
 // ways, so those aren't part of it.
-pub data SaleId { date: time.Date, house: Name, auction: Name, lot: Name }
+pub data SaleId { date: time.Date, house: Reading, auction: Reading, lot: Reading }
 
 pub fn Sale.id(self) -> SaleId {
-  SaleId { date: @date, house: @house, auction: @auction, lot: @lot }
+  SaleId {
+    date: @date,
+    house: Reading.of(@house),
+    auction: Reading.of(@auction),
+    lot: Reading.of(@lot),
+  }
 }
 
 pub fn Sale.lot_label(self) -> Text { "{@house}, {@auction}, lot {@lot}" }
