@@ -825,6 +825,38 @@ test "an accent or a hyphen still makes another sale" {
   })
 }
 
+// ## Strikes
+
+test "a strike leaves out every copy that reads the same, whether it's typed or copied" {
+  scene(() => {
+    other = each(drouot_copies())
+    add_drouot_archives(other)
+    row = run_command("'blue vase' -a b={peer_address("b")}").stdout
+    copied = row.replace("  1,200.00 GBP  Vase ", "").trim_suffix("  b\n")
+
+    run = search("-n 2 --strike '{each("2026-11-20  hôtel drouot, Glass, lot 41a ", copied)}'")
+    expect run.exit_code == 0 and lots(run.stdout) == ["7 a"]
+    expect run.stderr.lines() == [
+      "Left out (struck): 2026-11-20 Hôtel Drouot, Glass, lot 41a: Vase",
+      "Found 1 of 2 comparables. The archives have no more that qualify.",
+    ]
+  })
+}
+
+test "a strike is called unused if it matches no sale, or only one that the list doesn't reach" {
+  scene(() => {
+    add_pages("a", [[glass(41, "2026-11-20", "Vase"), glass(7, "2026-01-01", "Vase")]])
+    (mistyped, too_old) = ("2026-11-20 Harlow, Glass, lot 14", "2026-01-01 Harlow, Glass, lot 7")
+    run = search("-n 1 --strike '{mistyped}' --strike '{too_old}'")
+    expect run.exit_code == 0 and lots(run.stdout) == ["41 a"]
+    expect run.stderr.lines() == [
+      "Unused strike: {mistyped}",
+      "Unused strike: {too_old}",
+      "Found 1 of 1 comparable. No archive has a newer one that qualifies.",
+    ]
+  })
+}
+
 // ## Retries
 
 fn busy_for(seconds: Int) -> FakeResponse {
