@@ -1488,21 +1488,32 @@ table Kind  | title: Str         | is_sold: Bool | is_after: Bool {
   both      | "Urn after Daum"   | false         | true
 }
 
-data Choices { since: Day?, as_of: Day?, strike: (Day, Lot)?, has_without: Bool }
+// A strike that's copied from a row with this spelling, with one space after its date or two.
+data Struck { day: Day, lot: Lot, spelling: Spelling, is_padded: Bool }
+
+fn Struck.typed(self) -> Text {
+  gap = if @is_padded { "  " } else { " " }
+  "2026-01-0{@day}{gap}{@spelling.label}{@lot}"
+}
+
+data Choices { since: Day?, as_of: Day?, strikes: FewStrikes, has_without: Bool }
+type FewStrikes = List<Struck> where it.size <= 3
 
 fn Choices.options(self) -> Text {
   var options = if @has_without { "--without after" } else { "" }
   if @since is some(day) { options.add(" --since 2026-01-0{day}") }
   if @as_of is some(day) { options.add(" --as-of 2026-01-0{day}") }
-  if @strike is some((day, lot)) {
-    options.add(" --strike '2026-01-0{day} Harlow, A1, lot {lot}'")
-  }
-
+  for strike in @strikes { options.add(" --strike '{strike.typed()}'") }
   options
 }
 
+fn Choices.are_refused(self) -> Bool { (@since else 1) > (@as_of else 4) }
+
 fn Choices.reason(self, copied: Copied) -> Str? {
-  if @strike == (copied.day, copied.lot) and copied.spelling is :usual { return "struck" }
+  if @strikes.any(strike => strike.day == copied.day and strike.lot == copied.lot) {
+    return "struck"
+  }
+
   if not copied.kind.is_sold { return "unsold" }
   if @has_without and copied.kind.is_after { `has "after"` } else { none }
 }
@@ -1512,9 +1523,18 @@ fn Copied.as_sale(self) -> Sale {
   if @kind.is_sold { one } else { unsold(one) }
 }
 
+// The lines of the record, and those of the unused strikes.
+fn accounts(stderr: Str) -> List<Text> {
+  stderr.lines()
+    .filter(line => line.starts_with("Left out") or line.starts_with("Unused strike"))
+    .map(line => copy line)
+}
+
 // Goes down all the copies in the list's order until the list is full. Returns the list, as
-// `printed` gives it, and the record.
+// `printed` gives it, and the lines of `accounts`.
 fn sift(stocks: [List<Copied>], choices: Choices, wanted: Int) -> (List<Text>, List<Text>) {
+  if choices.are_refused() { return ([], []) }
+
   var all = List<(Int, Copied)>()
   for archive, copies in stocks { all.append(copies.map(copied => (archive, copied))) }
 
@@ -1533,7 +1553,8 @@ fn sift(stocks: [List<Copied>], choices: Choices, wanted: Int) -> (List<Text>, L
   }
 
   lines.retain((key, _) => not list.has(key))
-  (list.values(), lines.values())
+  unused = choices.strikes.filter(strike => not lines.has((strike.day, strike.lot)))
+  (list.values(), lines.values() + unused.map(strike => "Unused strike: {strike.typed()}"))
 }
 
 test "the list and the record are the model's, however the pages are cut and whoever is slow" (
@@ -1556,8 +1577,8 @@ test "the list and the record are the model's, however the pages are cut and who
 
     wanted = 1 + Sim.below(8)
     run = search("-n {wanted} --idle-pages {a.size + b.size + c.size + 8} {choices.options()}")
-    expect run.exit_code == if (choices.since else 1) > (choices.as_of else 4) { 2 } else { 0 }
-    expect (printed(run.stdout), left_out(run.stderr)) == sift(stocks, choices, wanted)
+    expect run.exit_code == if choices.are_refused() { 2 } else { 0 }
+    expect (printed(run.stdout), accounts(run.stderr)) == sift(stocks, choices, wanted)
   })
 }
 
@@ -1581,7 +1602,7 @@ test "when archives fail partway, the list and the record are the model's for wh
 
     wanted = 1 + Sim.below(8)
     run = search("-n {wanted} {choices.options()}")
-    shown = (printed(run.stdout), left_out(run.stderr))
+    shown = (printed(run.stdout), accounts(run.stderr))
     expect shown == sift(sent, choices, wanted)
 
     // Nothing that wasn't sent matters, unless an archive is named.
