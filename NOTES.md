@@ -12,7 +12,8 @@
 1. I get the newest sales that qualify, newest first, as many as I asked for if there are that many,
    and none that doesn't. A sale qualifies if it's in the window, and isn't struck, unsold or left
    out by `--without`.
-2. No sale is listed twice under names that read the same, even if several archives have it.
+2. No sale is listed twice under names that read the same, even if several archives have it. A
+   strike that's copied from the table leaves out every copy of its sale.
 3. An archive is never dropped while it could still improve my results, unless it fails. Reaching
    the limit of idle pages counts as failing.
 4. An archive isn't asked again, or waited for, once the dates show that it can't.
@@ -23,10 +24,12 @@
 7. No archive is asked for another page after the limit of idle pages in a row, and none is given up
    on for idle pages before that. A sale that doesn't qualify still keeps its page from being idle.
 8. No sale in the window is passed over for an older one without my being told.
-9. When a search finishes, its list and its record don't depend on which archive answers first.
+9. When a search finishes, its list, its record and its unused strikes don't depend on which archive
+   answers first.
 10. No archive gets more than one last try in a search.
 11. After a last try, no page of that archive is skipped, and none that had already come is asked
     for again.
+12. Every strike is accounted for by a `Left out` or an `Unused strike:` line.
 
 ## Other rules
 - A timeout, a failed connection, a page that broke off, a 408, 425, 429 or 5xx, and any refusal
@@ -67,12 +70,15 @@
 - An interrupt that comes while the results are being printed ends the program at once.
 - A cell's width is that of what's printed, in terminal columns.
 - A price of 0 is a price. An unsold lot's currency may be missing, null or blank.
-- A `--strike` is compared with what's printed, so it has U+FFFD where the table does, and strikes
-  every sale that prints the same. Spaces alone after its date are a wrong command line.
+- A `--strike` is compared with a sale's text as a whole, so it strikes two different sales if their
+  names only differ in which field a comma is in. Spaces alone after its date are a wrong command
+  line.
+- An unused strike that was given twice gets two lines.
 - In a word, an accent or a vowel sign belongs to the letter before it, whether the two are written
   as one character or not. Signs such as ² and ½ aren't digits.
 - The few private-use characters that the table prints as U+FFFD count as U+FFFD in a name.
 - Case is ignored by Unicode's default rules, so ß matches SS, but Turkish ı doesn't match I.
-- A `Left out` line replaces control characters as the table does, even in the words that I typed.
+- A `Left out` or `Unused strike:` line replaces control characters as the table does, even in the
+  words that I typed.
 - The summary of a final list says `that qualifies` or `that qualify` if there's a `Left out` line,
   or if `--as-of`, `--since`, `--strike` or `--without` was given.

@@ -54,8 +54,8 @@ Only a sale that *qualifies* takes a place. It has to be in the window, and not 
 - **The window.** `--as-of DATE` leaves out sales after that day, and `--since DATE` those before
   it. Each is written YYYY-MM-DD, and the day itself counts.
 - **`--strike "2026-11-20 Harlow, Glass, lot 41"`** leaves out that sale, whichever archive has it.
-  Give the date, a space, and the house, auction and lot exactly as the table prints them. It can be
-  repeated, and one that matches nothing does nothing.
+  Give the date, a space, and the house, auction and lot as the table prints them. It leaves out
+  each sale whose text reads the same as yours, and can be repeated.
 - **Unsold lots,** which have no price, are always left out.
 - **`--without WORDS`** leaves out a sale whose title has those whole words in a row, whatever
   punctuation or spaces are between them. A word is a run of letters and digits, in any alphabet.
@@ -78,6 +78,11 @@ lines are in the list's order, and each describes the first such copy. The reaso
 applies of `struck`, `unsold` and `has "WORDS"`. If the search stops early, the record covers what
 was read. If there's a `Left out` line, or one of the four options was given, the summary of a final
 list says `that qualifies` or `that qualify`.
+
+**An unused strike** is one that matches no sale with a `Left out` line. It may be mistyped, or its
+sale may be outside the window, or further down than the list goes. Each gets a line such as
+`Unused strike: 2026-11-20 Harlow, Glass, lot 14`, in the order given, after the record and before
+any `Unfinished:` lines. That doesn't change the summary or the exit code.
 
 ## The archives' interface
 `GET URL/sales?q=SEARCH` returns the first page of matching sales, newest first:

@@ -1,7 +1,7 @@
 // Which sales the appraiser counts as comparables.
 import time
-import ./columns
 import ./sales { Sale }
+import ./strikes { Strikes }
 import ./words { Words }
 
 // The days that are allowed, including both ends.
@@ -14,21 +14,6 @@ pub fn Window.has(self, date: time.Date) -> Bool {
   (@since else date) <= date <= (@as_of else date)
 }
 
-pub type Strike = Text
-  where is_strike(it), "has to be a date, a space, and a house, auction and lot"
-
-fn is_strike(text: Str) -> Bool {
-  (date, some(rest)) = text.cut(' ') else return false
-  time.Date.parse(date) is not none and not rest.is_blank()
-}
-
-// The text that strikes this sale. It's copied from the table, so it's as the table prints it.
-fn strike_for(sale: Sale) -> Text {
-  var text = "{sale.date} {sale.lot_label()}"
-  columns.make_printable(edit text)
-  text
-}
-
 pub type Wording = Text where not Words.of(it).is_empty(), "needs at least one word"
 
 // What one `--without` rules out.
@@ -38,7 +23,7 @@ pub fn Phrase.new(typed: Wording) -> Phrase { Phrase { typed, words: Words.of(ty
 
 pub data Criteria {
   window: Window = Window {},
-  struck: Set<Text> = Set(),
+  struck: Strikes = Strikes.of([]),
   without: List<Phrase> = [],
 }
 
@@ -48,7 +33,7 @@ pub type Reason = struck | unsold | has(typed: Text)
 pub fn Criteria.reason_against(self, sale: Sale) -> Reason? {
   claim (result is none and @window.has(sale.date)) == @allow(sale)
 
-  if not @struck.is_empty() and @struck.has(strike_for(sale)) { return :struck }
+  if @struck.has(sale) { return :struck }
   if sale.price is none { return :unsold }
   if @without.is_empty() { return none }
 
@@ -61,7 +46,7 @@ pub fn Criteria.reason_against(self, sale: Sale) -> Reason? {
 pub spec fn Criteria.allow(self, sale: Sale) -> Bool {
   @window.has(sale.date)
     and sale.price is not none
-    and not @struck.has(strike_for(sale))
+    and not @struck.has(sale)
     and every phrase in @without { not Words.of(sale.title).has_in_a_row(phrase.words) }
 }
 

@@ -6,10 +6,11 @@ import sockets
 import time
 import ./archives { Archive }
 import ./collector
-import ./criteria { Criteria, Phrase, Strike, Window, Wording }
+import ./criteria { Criteria, Phrase, Window, Wording }
 import ./report
 import ./sales { Name }
 import ./shortlist { Count }
+import ./strikes { Strike, Strikes }
 
 // Prints the newest auction sales that match a search, from several archives at once.
 data Options {
@@ -100,7 +101,7 @@ fn main() -> u8 {
       and job.query == options.query
       and job.criteria.window.since == options.since
       and job.criteria.window.as_of == options.as_of
-      and job.criteria.struck == Set<Text>.of(options.strike)
+      and job.criteria.struck.typed == options.strike
       and job.criteria.without == options.without.map(typed => Phrase.new(typed))
       and job.wanted == options.count
       and job.max_attempts == options.attempts
@@ -115,7 +116,7 @@ fn main() -> u8 {
     query: options.query,
     criteria: Criteria {
       window: Window { since: options.since, as_of: options.as_of },
-      struck: Set.of(options.strike),
+      struck: Strikes.of(options.strike),
       without: options.without.map(typed => Phrase.new(typed)),
     },
     wanted: options.count,

@@ -460,16 +460,16 @@ test "only sales in the window take places, and both of its ends count" {
 test "with an option that chooses sales, the summary speaks of those that qualify" {
   scene(() => {
     add_archive("north", [9, 8])
-    option = each(
-      "--as-of 2026-01-09",
-      "--since 2026-01-01",
-      "--strike '2026-01-09 Marsh'",
-      "--without urn",
+    (option, warning) = each(
+      ("--as-of 2026-01-09", ""),
+      ("--since 2026-01-01", ""),
+      ("--strike '2026-01-09 Marsh'", "Unused strike: 2026-01-09 Marsh\n"),
+      ("--without urn", ""),
     )
     expect search("-n 2 {option}").stderr
-      == "Found 2 of 2 comparables. No archive has a newer one that qualifies.\n"
+      == "{warning}Found 2 of 2 comparables. No archive has a newer one that qualifies.\n"
     expect search("-n 3 {option}").stderr
-      == "Found 2 of 3 comparables. The archives have no more that qualify.\n"
+      == "{warning}Found 2 of 3 comparables. The archives have no more that qualify.\n"
   })
 }
 
@@ -565,6 +565,7 @@ test "a wrong choice of sales is refused, by the name of its option" {
       ("--strike '2026-06-01 Harlow' --strike 2026-06-01", "--strike"),
       ("--strike '2026-06-01 '", "--strike"),
       ("--strike '2026-06-01  '", "--strike"),
+      ("--strike '2026-11-20   '", "--strike"),
       ("--without ''", "--without"),
       ("--without after --without ', !'", "--without"),
     )
@@ -745,14 +746,15 @@ test "a struck sale is left out whichever archive has it, and that reason comes 
   })
 }
 
-test "a strike has to be just what the table prints" {
+test "a strike has to read the same as what the table prints" {
   scene(() => {
     Peers.by_name["a"] = FakeArchive {
       sales: [Sale { ..sale(9, 1), house: "Har\u{200e}low,\tLtd" }],
     }
 
     expect search("").stdout.contains("  Harlow,\u{fffd}Ltd, A1, lot 1  ")
-    expect search("--strike '2026-01-09 harlow,\u{fffd}Ltd, A1, lot 1'").stdout != ""
+    expect search("--strike '2026-01-09 harlow,\u{fffd}Ltd, A1, lot 1'").stdout == ""
+    expect search("--strike '2026-01-09 Harlow\u{fffd}Ltd, A1, lot 1'").stdout != ""
     expect search("--strike '2026-01-09 Harlow,\u{fffd}Ltd, A1, lot 1'").stdout == ""
   })
 }
@@ -854,6 +856,31 @@ test "a strike is called unused if it matches no sale, or only one that the list
       "Unused strike: {too_old}",
       "Found 1 of 1 comparable. No archive has a newer one that qualifies.",
     ]
+  })
+}
+
+test "each unused strike is given as it was typed, between the record and the unfinished archives" {
+  scene(() => {
+    add_pages("a", [[unsold(glass(4, "2026-05-01", "Cameo vase"))]])
+    add_archive("x", [9])
+    set_peer("x", :down)
+    typed = [
+      "2026-11-20 Harlow, Glass, lot 41",
+      "2026-11-20  HÔTEL Drouot, Glass, lot 41 A",
+      "2026-11-20 Harlow, Glass, lot 41",
+      "2026-11-20 x\n\u{1b}[2J\u{9b}\u{200e} ",
+    ]
+    run = search("--attempts 1 {typed.map(strike => "--strike '{strike}'").join(" ")}")
+    lines = run.stderr.lines()
+    expect run.exit_code == 1 and run.stdout == ""
+    expect lines[..5] == [
+      lot_4_line,
+      "Unused strike: {typed[0]}",
+      "Unused strike: {typed[1]}",
+      "Unused strike: {typed[2]}",
+      "Unused strike: 2026-11-20 x\u{fffd}\u{fffd}[2J\u{fffd} ",
+    ]
+    expect lines.size == 7 and lines[5].starts_with("Unfinished: x: ")
   })
 }
 

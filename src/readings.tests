@@ -1,3 +1,5 @@
+import ./columns
+
 fn read_the_same(a: Str, b: Str) -> Bool { Reading.of(a) == Reading.of(b) }
 
 test "case and the encoding of an accent are ignored" {
@@ -17,4 +19,15 @@ test "white space, invisible characters, controls and U+FFFD are ignored, wherev
 test "accents, punctuation and other spellings count" {
   expect not read_the_same("Hôtel Drouot", each("Hotel Drouot", "Hótel Drouot", "Hôtel-Drouot"))
   expect not read_the_same("41", each("041", "41.", "14", "４１", "4¹"))
+}
+
+test "a name reads the same as its cell in the table, whatever character it has" {
+  (first, end) = each((0, 0x3000), (0xfe00, 0x10000), (0x10fe00, 0x110000))
+  for code in first..end {
+    c = Char.of(u32(code)) else panic("not a character")
+    name = "o{c}\u{302}t"
+    var cell = copy name
+    columns.make_printable(edit cell)
+    expect read_the_same(name, cell)
+  }
 }

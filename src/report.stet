@@ -5,6 +5,7 @@ import ./collector { Collection }
 import ./columns
 import ./record { Omission }
 import ./search { Search }
+import ./strikes { Strike }
 
 pub fn sales_table(found: Collection, archives: [Archive]) -> Text {
   // Each sale on the list gets a row.
@@ -27,8 +28,8 @@ pub fn sales_table(found: Collection, archives: [Archive]) -> Text {
   columns.format(rows, [:left, :right, :left, :left, :left])
 }
 
-// A line for each sale that was passed over, one for each archive that was left unfinished, and
-// then one that sums up.
+// A line for each sale that was passed over, each strike that wasn't used and each archive that was
+// left unfinished, and then one that sums up.
 pub fn summary(found: Collection, archives: [Archive]) -> Text {
   // Each archive that might have had something better gets a line, and no other does.
   claim every position in 0..found.search.remainders.size {
@@ -38,9 +39,19 @@ pub fn summary(found: Collection, archives: [Archive]) -> Text {
   // So does each sale that was passed over.
   claim last Search.passed_over returned omissions and left_out_line.calls.size == omissions.size
 
+  // Each strike either matches one of those sales, or is called unused.
+  claim last Search.passed_over returned omissions
+    and every strike in found.search.criteria.struck.typed {
+      (unused_strike_line(strike) called)
+        == not any omission in omissions { strikes.matches(strike, omission.listing.sale) }
+    }
+
   unfinished = found.search.unfinished()
   passed_over = found.search.passed_over()
+  unused =
+    found.search.criteria.struck.unused_by(passed_over.map(omission => omission.listing.sale))
   var lines = passed_over.map(omission => left_out_line(omission))
+  lines.append(unused.map(strike => unused_strike_line(strike)))
   lines.append(unfinished.map(position => unfinished_line(found, archives[position], position)))
 
   list = found.search.shortlist
@@ -71,6 +82,14 @@ fn left_out_line(omission: Omission) -> Text {
 
   sale = omission.listing.sale
   var line = "Left out ({reason}): {sale.date} {sale.lot_label()}: {sale.title}"
+  columns.make_printable(edit line)
+  line
+}
+
+fn unused_strike_line(strike: Strike) -> Text {
+  claim every byte in result.bytes { byte >= ' ' and byte != 127 }
+
+  var line = "Unused strike: {strike}"
   columns.make_printable(edit line)
   line
 }
