@@ -567,6 +567,7 @@ test "a wrong choice of sales is refused, by the name of its option" {
       ("--strike '2026-06-01  '", "--strike"),
       ("--strike '2026-11-20   '", "--strike"),
       ("--without ''", "--without"),
+      ("--without \u{ad}", "--without"),
       ("--without after --without ', !'", "--without"),
     )
     run = run_command("vase -a x=http://x.example {options}")
@@ -655,6 +656,25 @@ test "the reason is the first that applies, with the first --without as it was t
     run = search("{words} --strike '2026-01-05 Harlow, Glass, lot 1'")
     expect left_out(run.stderr).map(line => copy line.cut(':').0)
       == ["Left out (struck)", "Left out (unsold)", "Left out (has \"Style,\u{fffd}OF\")"]
+  })
+}
+
+test "--without sees past a soft hyphen, and finds a word among Chinese characters" {
+  scene(() => {
+    titles = [
+      "Repro\u{ad}duction vase",
+      "After\u{ad}noon vase",
+      "After\u{200b}Gallé",
+      "清代仿品花瓶",
+      "仿古精品",
+    ]
+    add_pages("a", [List.filled_by(5, at => glass(at + 1, "2026-11-20", titles[at]))])
+    run = search("--without reproduction --without after --without 仿品")
+    expect run.exit_code == 0 and lots(run.stdout) == ["2 a", "5 a"]
+    expect left_out(run.stderr)
+      == [(1, "reproduction"), (3, "after"), (4, "仿品")].map(((lot, word)) => {
+        "Left out (has \"{word}\"): 2026-11-20 Harlow, Glass, lot {lot}: {titles[lot - 1]}"
+      })
   })
 }
 
