@@ -34,28 +34,48 @@ test "a mark that isn't a letter's accent is no part of a word" {
   expect Words.of(each("", " ", "--", "\u{301}", "❤\u{fe0f}")).is_empty()
 }
 
-// Each of these is in the next, or differs from it only by an accent.
-table Word   | lower: Str | upper: Str {
-  short      | "a"        | "A"
-  long       | "aé"       | "AE\u{301}"
-  unaccented | "ae"       | "AE"
-  numbered   | "ae1"      | "AE1"
+// Each Latin word is in the next, or differs from it only by an accent.
+table Word     | lower: Str  | upper: Str {
+  short        | "a"         | "A"
+  long         | "aé"        | "AE\u{301}"
+  unaccented   | "ae"        | "AE"
+  numbered     | "ae1"       | "AE1"
+  chinese      | "仿"        | "仿"
+  rare_chinese | "\u{20000}" | "\u{20000}"
 }
 
-table Gap | written: Str {
-  space   | " "
-  comma   | ", "
-  dash    | "—"
+table Gap    | written: Str {
+  space      | " "
+  comma      | ", "
+  dash       | "—"
+  zero_width | "\u{200b}"
+  nothing    | ""
 }
 
-data Piece { gap: Gap, word: Word, is_upper: Bool }
+table Invisible | written: Str {
+  nothing       | ""
+  soft_hyphen   | "\u{ad}"
+  joiner        | "\u{200d}"
+  variation     | "\u{e0100}"
+  filler        | "\u{3164}"
+}
+
+// `invisible` follows each character of the word.
+data Piece { gap: Gap, word: Word, is_upper: Bool, invisible: Invisible }
 
 fn written(pieces: [Piece]) -> Text {
-  pieces
-    .map(
-      piece => piece.gap.written + if piece.is_upper { piece.word.upper } else { piece.word.lower }
-    )
-    .join("")
+  var text = "", was_latin = false
+  for Piece { gap, word, is_upper, invisible } in pieces {
+    // Only two Latin words need something between them.
+    is_latin = word.lower.starts_with("a")
+    text.add(if gap is :nothing and was_latin and is_latin { " " } else { gap.written })
+    was_latin = is_latin
+
+    letters = if is_upper { word.upper } else { word.lower }
+    for c in letters.chars { text.add("{c}{invisible.written}") }
+  }
+
+  text
 }
 
 test "a phrase is found just where the title's words are the same" (
