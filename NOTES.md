@@ -76,6 +76,7 @@
 - An unused strike that was given twice gets two lines.
 - In a word, an accent or a vowel sign belongs to the letter before it, whether the two are written
   as one character or not. Signs such as ² and ½ aren't digits.
+- The numeral 〇 counts as a Chinese character. Radicals and the repetition mark 々 don't.
 - The few private-use characters that the table prints as U+FFFD count as U+FFFD in a name.
 - Case is ignored by Unicode's default rules, so ß matches SS, but Turkish ı doesn't match I.
 - A `Left out` or `Unused strike:` line replaces control characters as the table does, even in the

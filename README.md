@@ -59,7 +59,9 @@ Only a sale that *qualifies* takes a place. It has to be in the window, and not 
 - **Unsold lots,** which have no price, are always left out.
 - **`--without WORDS`** leaves out a sale whose title has those whole words in a row, whatever
   punctuation or spaces are between them. A word is a run of letters and digits, in any alphabet.
-  Case is ignored, but accents aren't. It can be repeated.
+  Case is ignored, but accents aren't. It can be repeated. Invisible characters count as not being
+  there, except that a zero-width space (U+200B) parts words. Each Chinese character is a word by
+  itself. Other scripts without spaces, such as Thai, aren't split into words.
 
 Each archive's copy is judged by itself. Every sale that's sent still counts for its archive's
 order, its dates and its idle pages. An archive is ruled out once its dates have gone back past

@@ -34,6 +34,29 @@ test "a mark that isn't a letter's accent is no part of a word" {
   expect Words.of(each("", " ", "--", "\u{301}", "❤\u{fe0f}")).is_empty()
 }
 
+test "an invisible character isn't there, unless it's a zero-width space" {
+  c = each("\u{ad}\u{34f}\u{200c}\u{200e}\u{2060}\u{3164}\u{fe0f}\u{feff}".char_list())
+  expect has("Re{c}pro", "repro") and has("Repro", "re{c}pro") and not has("After{c}noon", "after")
+  expect has("Galle{c}\u{301}", "gallé") and Words.of("{c}\u{200b}").is_empty()
+  expect has("After Gallé", "after\u{200b}gallé") and not has("After\u{200b}noon", "afternoon")
+}
+
+test "each Chinese character is a word" {
+  expect has(each("清代仿品花瓶", "仿 品", "Qing仿品2", "仿\u{e0100}品", "これは仿品です"), "仿品")
+  expect not has(each("仿古精品", "品仿", "仿品\u{301}"), "仿品")
+  expect has("清代copy花瓶1900年", each("copy", "1900")) and has("佐々木", "木")
+  expect has("一〇八", "〇") and not has("一〇八", "一八")
+
+  // These are compatibility ideographs. The first is another way to write U+8C48.
+  expect has("a\u{f900}\u{fa0e}b", each("\u{8c48}", "\u{fa0e}"))
+}
+
+test "other scripts without spaces aren't split" {
+  expect not has("แจกันจำลอง", "จำลอง")
+    and not has("ガラスレプリカ", "レプリカ")
+    and not has("모조품", "모조")
+}
+
 // Each Latin word is in the next, or differs from it only by an accent.
 table Word     | lower: Str  | upper: Str {
   short        | "a"         | "A"
