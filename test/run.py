@@ -118,7 +118,9 @@ class Server(http.server.ThreadingHTTPServer):
 
 
 # Serves the same archives over https, with a new certificate that the program is told to trust.
-def serve_https(folder):
+# It waits this many seconds before it answers each handshake.
+def serve_https(parent_folder, wait=0):
+    folder = tempfile.mkdtemp(dir=parent_folder)
     key, certificate = f"{folder}/key.pem", f"{folder}/certificate.pem"
     subprocess.run(["openssl", "req", "-x509", "-newkey", "rsa:2048", "-nodes", "-subj", "/CN=test",
                     "-addext", "subjectAltName=IP:127.0.0.1",
@@ -127,6 +129,7 @@ def serve_https(folder):
     os.environ["SSL_CERT_FILE"] = certificate
     context = ssl.SSLContext(ssl.PROTOCOL_TLS_SERVER)
     context.load_cert_chain(certificate, key)
+    context.sni_callback = lambda *_: time.sleep(wait)
     secure = Server(("127.0.0.1", 0), Archives)
     secure.socket = context.wrap_socket(secure.socket, server_side=True)
     threading.Thread(target=secure.serve_forever, daemon=True).start()
@@ -238,6 +241,24 @@ def test_https_page_with_no_length():
     assert process.returncode == 0 and len(table.splitlines()) == 1, messages
 
 
+def test_slow_handshakes():
+    prepare("x", [sale("x", 0)], 1)
+    with tempfile.TemporaryDirectory() as folder:
+        patient = [start(["x"], "--timeout", "60s", site=serve_https(folder, wait))
+                   for wait in [12, 20]]
+
+        hasty = start(["x"], "--timeout", "2s", "--attempts", "1", site=serve_https(folder, 12))
+        began = time.monotonic()
+        _, messages = finish(hasty)
+        assert hasty.returncode == 1 and 1.5 < time.monotonic() - began < 6, messages
+        assert messages.startswith("Unfinished: x: timed out, after 1 attempt\n"), messages
+
+        for process in patient:
+            table, messages = finish(process)
+            assert process.returncode == 0 and len(table.splitlines()) == 1, messages
+            assert "Retrying" not in messages, messages
+
+
 def test_page_too_large():
     process = start(["huge"], "--timeout", "60s")
     _, messages = finish(process)
@@ -323,6 +344,7 @@ test_endless_archive()
 test_interrupt()
 test_interrupt_after_large_pages()
 test_https_page_with_no_length()
+test_slow_handshakes()
 test_page_too_large()
 test_large_search()
 test_large_record()
