@@ -15,6 +15,8 @@ pub type Archive { pub readonly name: Text, api: web.Client }
   claim @api.retry is none
   // Nor does it keep connections, since it would send a request again if one of those were closed.
   claim @api.network is some(network) and network.reuse is some(:never)
+  // Connecting may use all of an attempt's time. The client still ends a TLS handshake after 25 s.
+  claim @api.network is some(network) and @api.timeout == network.connect_timeout
 
 pub type Cursor = Text where not it.is_empty(), "can't be empty"
 
