@@ -302,7 +302,8 @@ def test_large_record(size=80_000):
         else:
             listed.append(each["lot"])
     assert [line.split()[-2] for line in table.splitlines()] == listed
-    assert messages.splitlines()[:-1] == lines
+    too_late = [f"Unused strike: {label(each)}" for each in sales[3:20:4]]
+    assert messages.splitlines()[:-1] == lines + too_late
 
 
 # The processor time that it takes to merge two archives of this size. The one that wins ties
