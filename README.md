@@ -31,7 +31,8 @@ It prints the sales to standard output, and the rest to standard error:
   and other spellings still count, so one lot is listed twice if one archive has `Hôtel Drouot`, and
   another `Hotel Drouot` or `Hôtel-Drouot`.
 - **Retries.** A page gets 5 attempts (`--attempts`) of 10 s each (`--timeout`). The pause between
-  them doubles from 0.5 s to 8 s, or is as long as the archive asks, if that's longer.
+  them doubles from 0.5 s to 8 s, or is as long as the archive asks, if that's longer. Over https,
+  the TLS handshake may use all of an attempt's time, up to the HTTP client's limit of 25 s.
 - **A last try.** With `--last-try`, an archive that uses up a page's attempts is set aside. Once no
   archive is being read or retried, each one that's set aside and could still improve the list is
   asked for that page once more, after a line such as `Trying busy one last time`. There's no pause

@@ -31,7 +31,7 @@ pub type Reply =
   | canceled
 
 pub fn Archive.new(name: Str, url: Url, timeout: Duration) -> Archive {
-  network = web.Network { reuse: :never }
+  network = web.Network { reuse: :never, connect_timeout: timeout }
   Archive { name, api: web.Client { site: web.site(url), timeout, network } }
 }
 
