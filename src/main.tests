@@ -1259,6 +1259,28 @@ test "the last tries wait for an archive that's being retried, and not for each 
   })
 }
 
+test "a last try waits for another archive's pause of 8 s, but not for a longer one" {
+  scene(() => {
+    seconds = each(3600, 9, 8)
+    Peers.by_name["a"] = FakeArchive {
+      sales: [1, 2].map(lot => glass(lot, "2026-11-20", "Vase")),
+      replies: Map.of([0, 1], at => (at, status_500)),
+    }
+
+    Peers.by_name["b"] = FakeArchive {
+      sales: [glass(3, "2020-01-01", "Vase")],
+      page_sizes: [1, 0],
+      replies: Map.of_pairs([(1, busy_for(seconds))]),
+    }
+
+    process = start_command(arguments("-n 2 --attempts 2 --last-try"))
+    wait(if seconds == 8 { 9s } else { 2s })
+    expect process.exit_code() == 0 and lots(process.stdout()) == ["1 a", "2 a"]
+    expect asked_at("a").size == 3 and asked_at("b").size == if seconds == 8 { 3 } else { 2 }
+    expect asked_at("b").all(at => at < asked_at("a")[2])
+  })
+}
+
 test "a last try waits for what's left of its archive's delay, and holds up no other" {
   scene(() => {
     (seconds, is_left) = each((2, false), (6, true), (120, true))
