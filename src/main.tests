@@ -1472,6 +1472,95 @@ test "with last tries, the requests and the list are the model's, whoever is slo
   })
 }
 
+// An archive's answer to one request: an empty page, or a refusal that asks for a delay.
+data Answer { delay: Delay?, is_slow: Bool }
+
+table Delay | seconds: Int {
+  nothing   | 0
+  usual     | 8
+  just_long | 9
+  long      | 20
+  hour      | 3600
+}
+
+// `holds` has the start and end of each span in which the archive holds up the last tries.
+data Timeline { requests: List<Duration> = [], holds: List<(Duration, Duration)> = [] }
+
+// What happens to an archive that has two attempts at each page, and is never ruled out. Each reply
+// is its time in coming, and the delay that it asks for. `holds` are those of all the archives.
+fn timeline(replies: [(Duration, Delay?)], holds: [(Duration, Duration)]) -> Timeline {
+  var line = Timeline {}, now = 0s, failures = 0, was_set_aside = false
+  for (latency, refusal) in replies {
+    line.requests.push(now)
+    if not was_set_aside { line.holds.push((now, now + latency)) }
+    now += latency
+
+    asked = refusal else {
+      failures = 0
+      continue
+    }
+
+    delay = 1s * asked.seconds
+    failures += 1
+    if failures == 1 {
+      pause = max(delay, 500ms)
+      if pause <= 8s and not was_set_aside { line.holds.push((now, now + pause)) }
+      now += pause
+    } else {
+      if was_set_aside { break }
+      was_set_aside = true
+
+      var due = now
+      while holds.first_where(((start, end)) => start <= due < end) is some((_, end)) { due = end }
+      now = max(due, now + delay)
+    }
+  }
+
+  line
+}
+
+test "each request comes just when it's due, whatever the archives' delays and last tries" (
+  a: [Answer],
+  b: [Answer],
+  c: [Answer],
+) {
+  scene(() => {
+    var scripts = List<List<(Duration, Delay?)>>()
+    for position, drawn in [a, b, c] {
+      answers = drawn.first_items(6) + [Answer { delay: none, is_slow: false }]
+      var script = List<(Duration, Delay?)>(), replies = List<(Int, FakeResponse)>()
+      for at, Answer { delay, is_slow } in answers {
+        // The first replies are staggered, so that no two archives' holds start or end together.
+        delay_ms = (if is_slow { 5000 } else { 500 }) + (if at == 0 { 150 * position } else { 0 })
+        page = Page { sales: [], next: if at + 1 < answers.size { "c{at}" } else { none } }
+        reply = if delay is some(asked) {
+          busy_for(asked.seconds)
+        } else {
+          FakeResponse { body: json.encode(page) }
+        }
+
+        replies.push((at, FakeResponse { ..reply, delay_ms }))
+        script.push((1ms * delay_ms, delay))
+      }
+
+      add_archive("a{position}", [], replies: replies)
+      scripts.push(script)
+    }
+
+    start = Clock.now()
+    process = start_command(arguments("--attempts 2 --last-try"))
+    _ = process.wait_for_exit(24h)
+
+    // No archive's holds depend on another's.
+    holds = scripts.flat_map(script => timeline(script, []).holds)
+    for position, script in scripts {
+      (times, due) = (asked_at("a{position}"), timeline(script, holds).requests)
+      expect times.size == due.size
+      for at, moment in times { expect due[at] <= moment - start < due[at] + 100ms }
+    }
+  })
+}
+
 test "whenever it's interrupted, it prints what it had, and names each archive that has better" (
   a: [(Day, Lot)],
   b: [(Day, Lot)],
