@@ -1,12 +1,7 @@
 # Notes
 
 ## Open questions
-- **Should a last try wait for a delay that its archive asked for?** The ticket says "straight away,
-  with no pause", but rule 5 forbids that while the delay of the archive's final attempt is still
-  running. The rule wins, so that archive alone waits for what's left of its delay, however long.
-- **Should a last try wait for another archive's delay?** It does if that archive has attempts left,
-  since the ticket has it wait until none is being "read or retried". Rule 5's "hold up the others"
-  is taken to mean those that aren't set aside.
+None.
 
 ## Rules that must always hold
 1. I get the newest sales that qualify, newest first, as many as I asked for if there are that many,
@@ -18,7 +13,8 @@
    the limit of idle pages counts as failing.
 4. An archive isn't asked again, or waited for, once the dates show that it can't.
 5. An archive that asks for a delay isn't asked again before the delay is over, and it doesn't hold
-   up the others. A Retry-After that can't be read is never treated as no delay.
+   up the others, except that a last try waits for a pause of up to 8 s. A Retry-After that can't be
+   read is never treated as no delay.
 6. If an archive keeps failing, or I interrupt, I still get what was found, and I'm told of every
    archive that might have had something better. That includes one given up on for idle pages.
 7. No archive is asked for another page after the limit of idle pages in a row, and none is given up
@@ -42,10 +38,11 @@
 - Each attempt is one request, on a connection of its own.
 - A reply that asks for a delay uses up an attempt, like any other failure.
 - No delay is too long to wait for. The appraiser is told of the wait, and can interrupt it.
-- A delay runs while its archive is set aside. If some is left when the last tries are due, a
+- A delay runs while its archive is set aside. If some is left when its last try is due, a
   `Retrying` line gives the rest. The archive stays set aside until then, and is then asked even if
   others are being read again.
-- The last tries are made at the same time, and none waits for another.
+- Once its pause of more than 8 s is over, an archive that was never set aside again holds up any
+  last try that isn't yet due.
 - An interrupt during a last try's request is reported as `interrupted`, as for any other request.
 - A last try that fails for good, as with a 404, is reported with no count of attempts.
 - An archive's idle pages in a row, and the cursors that it has used, still count after a last try.

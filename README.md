@@ -33,11 +33,12 @@ It prints the sales to standard output, and the rest to standard error:
 - **Retries.** A page gets 5 attempts (`--attempts`) of 10 s each (`--timeout`). The pause between
   them doubles from 0.5 s to 8 s, or is as long as the archive asks, if that's longer. Over https,
   the TLS handshake may use all of an attempt's time, up to the HTTP client's limit of 25 s.
-- **A last try.** With `--last-try`, an archive that uses up a page's attempts is set aside. Once no
-  archive is being read or retried, each one that's set aside and could still improve the list is
-  asked for that page once more, after a line such as `Trying busy one last time`. There's no pause
-  first, except for what's left of a delay that the archive asked for. If the page comes, the
-  archive carries on as usual, but isn't set aside again. If not, that was its final attempt.
+- **A last try.** With `--last-try`, an archive that uses up a page's attempts is set aside. Its
+  last try is due as soon as every other archive has ended, has been set aside at some time, or is
+  in a pause whose whole length is more than 8 s. If it could still improve the list, it's asked for
+  that page once more, after a line such as `Trying busy one last time`. There's no pause first,
+  except for what's left of a delay that it asked for. If the page comes, the archive carries on as
+  usual, but isn't set aside again. If not, that was its final attempt.
 - **Idle pages** have no sale that their archive hadn't already sent, by the rule for duplicates.
   After 100 in a row (`--idle-pages`), the archive counts as failed, unless that was its last page.
   A new sale starts the count again, even if it gets no place on the list. A failed attempt doesn't.

@@ -33,13 +33,14 @@ shared port Findings = Search { add_page, could_improve, snapshot }
 
 const page_added = tasks.Notify.new()
 
-// The positions of the archives that have neither ended nor been set aside. One that's had its last
-// try doesn't come back in, so the last tries don't wait for each other.
-type Round { reading: Set<Int> }
+// The positions of the archives that have neither ended nor been set aside. Last tries wait for
+// those that are `reading`, and not for those that are `resting` through a long pause. One that's
+// been set aside doesn't come back in, so the last tries don't wait for each other.
+type Round { reading: Set<Int>, resting: Set<Int> = Set() }
 
-shared port FirstRound = Round { leave, is_over }
+shared port FirstRound = Round { leave, rest, resume, is_quiet }
 
-const first_round_ended = tasks.Notify.new()
+const round_went_quiet = tasks.Notify.new()
 
 fn Round.new(archive_count: Size) -> Round {
   Round { reading: Set.of(List.filled_by(archive_count, position => position)) }
@@ -47,10 +48,19 @@ fn Round.new(archive_count: Size) -> Round {
 
 fn Round.leave(edit self, position: Size) {
   @reading.swap_remove(position)
-  if @is_over() { first_round_ended.wake_all() }
+  if @is_quiet() { round_went_quiet.wake_all() }
 }
 
-fn Round.is_over(self) -> Bool { @reading.is_empty() }
+fn Round.rest(edit self, position: Size) {
+  if @reading.has(position) { @resting.add(position) }
+  @leave(position)
+}
+
+fn Round.resume(edit self, position: Size) {
+  if @resting.swap_remove(position) { @reading.add(position) }
+}
+
+fn Round.is_quiet(self) -> Bool { @reading.is_empty() }
 
 pub fn collect(archives: [Archive], job: Job) -> Collection {
   // Every archive is read, once, under its own position.
@@ -311,7 +321,9 @@ fn fetch_page(
       :passing(reason, delay) => {
         pause = max(delay, backoff.delay_after(attempts, first_pause, longest_pause))
         tell_of_retry(archive, pause, reason)
+        if pause > longest_pause { FirstRound.rest(position) }
         if not wait_out(pause) { fail Ending.canceled }
+        FirstRound.resume(position)
       }
     }
   }
@@ -319,8 +331,8 @@ fn fetch_page(
   fail Ending.not_needed
 }
 
-// Waits until the archive's last try is due, which is once the first round and the delay that it
-// asked for are both over. Returns false if it's ruled out or the task is canceled first.
+// Waits until the archive's last try is due, which is once the first round is quiet, and then for
+// the rest of its delay. Returns false if it's ruled out or the task is canceled first.
 fn set_aside(archive: Archive, position: Size, reason: Str, delay: Duration) -> Bool {
   // The time that has passed and any wait that follows cover the delay, and the wait is no longer
   // than the delay. The prover doesn't know that this clock never goes back.
@@ -344,7 +356,7 @@ fn set_aside(archive: Archive, position: Size, reason: Str, delay: Duration) -> 
   since = Clock.monotonic()
   FirstRound.leave(position)
 
-  // The page that ends the round may be the one that rules this archive out.
+  // The page that quiets the round may be the one that rules this archive out.
   if not wait_for_first_round() or not Findings.could_improve(position) { return false }
 
   rest = delay - (Clock.monotonic() - since).round_down(1ms)
@@ -364,9 +376,9 @@ spec fn time_passed() -> Duration? {
   }
 }
 
-// Returns false if the task was canceled, even though an interrupt also ends the round.
+// Returns false if the task was canceled, even though an interrupt also quiets the round.
 fn wait_for_first_round() -> Bool {
-  first_round_ended.wait_until(forever, () => FirstRound.is_over()) and not tasks.is_canceled()
+  round_went_quiet.wait_until(forever, () => FirstRound.is_quiet()) and not tasks.is_canceled()
 }
 
 fn tell_of_retry(archive: Archive, pause: Duration, reason: Str) {

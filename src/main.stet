@@ -23,7 +23,7 @@ data Options {
   without: List<Wording>,   // leave out a sale whose title has these whole words in a row
   timeout: Timeout = 10s,   // how long to wait for each reply
   attempts: Count = 5,      // how many times to ask for a page before giving up on its archive
-  last_try: Bool,           // when the rest are done, try once more if the attempts ran out
+  last_try: Bool,           // if attempts run out, try once more when the rest are done or delayed
   idle_pages: Count = 100,  // how many pages in a row may have nothing new before giving up
 }
   where if since is some(first) and as_of is some(last) { first <= last } else { true },

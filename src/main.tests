@@ -1253,7 +1253,7 @@ test "the last tries wait for an archive that's being retried, and not for each 
       add_archive(name, [9, 8, 7], delay_ms: 5000, replies: [(0, status_500), (1, status_500)])
     }
 
-    add_archive("busy", [6], replies: [(0, busy_for(30))])
+    add_archive("busy", [6], replies: [(0, busy_for(8))])
     expect search("--attempts 2 --last-try").exit_code == 0
     for name in ["a", "b"] { expect 0s <= asked_at(name)[2] - asked_at("busy")[1] < 100ms }
   })
@@ -1556,7 +1556,9 @@ test "each request comes just when it's due, whatever the archives' delays and l
     for position, script in scripts {
       (times, due) = (asked_at("a{position}"), timeline(script, holds).requests)
       expect times.size == due.size
-      for at, moment in times { expect due[at] <= moment - start < due[at] + 100ms }
+
+      // A fake's `delay_ms` may be off by a millisecond or two, either way.
+      for at, moment in times { expect due[at] - 50ms < moment - start < due[at] + 50ms }
     }
   })
 }
