@@ -152,15 +152,16 @@ pub fn Shortlist.offer(edit self, listing: Listing) {
   rank = listing.rank()
   if not @has_room_for(rank) { return }
 
-  if @places.get(listing.sale.id()) is some(twin) {
+  id = listing.sale.id()
+  if @places.get(id) is some(twin) {
     if listing.archive >= twin.archive { return }
-    @remove(listing.sale.id())
+    @remove(id)
   } else if @size() == @wanted {
     worst = @by_place.last() else panic("a full list isn't empty")
     @remove(worst.value.sale.id())
   }
 
-  @add(listing)
+  @add(listing, id)
 
   // A listing that's gone gave way to a better copy, or would no longer get on the list.
   prove every kept in (old self).listings() {
@@ -180,7 +181,8 @@ fn Shortlist.remove(edit self, id: SaleId) {
   _ = @by_place.remove(place)
 }
 
-fn Shortlist.add(edit self, listing: Listing) {
+fn Shortlist.add(edit self, listing: Listing, take id: SaleId) {
+  proved require id == listing.sale.id()
   proved require @listings().size < @wanted
   proved require every kept in @listings() { kept.sale.id() != listing.sale.id() }
   claim @wanted == old @wanted and @listings().size == (old self).listings().size + 1
@@ -190,6 +192,6 @@ fn Shortlist.add(edit self, listing: Listing) {
 
   place = listing.place(@turns)
   @turns += 1
-  @places[listing.sale.id()] = place
+  @places[id] = place
   _ = @by_place.put(place, listing)
 }
