@@ -158,7 +158,7 @@ fn read_archive(archive: Archive, position: Size, job: Job) -> Ending {
     invariant idle_pages == idle_run(pages_taken()) < job.max_idle_pages
     invariant every id: SaleId {
       sent.has(id) == any sales in pages_taken() {
-        any sale in sales { sale.id() == id }
+        any sale in sales { sale.spec_id() == id }
       }
     }
 
@@ -186,9 +186,9 @@ fn read_archive(archive: Archive, position: Size, job: Job) -> Ending {
 
 // Adds a page's sales to those that its archive has sent. Returns true if any of them is new.
 fn remember(edit sent: Set<SaleId>, sales: [Sale]) -> Bool {
-  claim result == any sale in sales { not (old sent).has(sale.id()) }
+  claim result == any sale in sales { not (old sent).has(sale.spec_id()) }
   claim every id: SaleId {
-    sent.has(id) == ((old sent).has(id) or any sale in sales { sale.id() == id })
+    sent.has(id) == ((old sent).has(id) or any sale in sales { sale.spec_id() == id })
   }
 
   var has_new = false

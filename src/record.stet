@@ -8,13 +8,13 @@ pub data Omission { listing: Listing, reason: Reason, turn: Int }
 
 // Has the first left-out copy of each sale, by the list's order and not by when it came.
 pub type Record { pub readonly by_sale: Map<SaleId, Omission> }
-  claim every id, omission in @by_sale { omission.listing.sale.id() == id }
+  claim every id, omission in @by_sale { omission.listing.sale.spec_id() == id }
 
 pub fn Record.new() -> Record { Record { by_sale: Map() } }
 
 // Whether it has this sale, from that archive or an earlier one.
 pub spec fn Record.covers(self, listing: Listing) -> Bool {
-  @by_sale.get(listing.sale.id()) is some(first) and first.listing.archive <= listing.archive
+  @by_sale.get(listing.sale.spec_id()) is some(first) and first.listing.archive <= listing.archive
 }
 
 pub fn Record.note(edit self, take omission: Omission) {
@@ -41,7 +41,8 @@ pub fn Record.passed_over_by(self, list: Shortlist) -> List<Omission> {
   var omissions = List<Omission>()
   for id, omission in @by_sale {
     invariant every other: Omission {
-      omissions.has(other) == (not _rest.has(other.listing.sale.id()) and @passes_over(list, other))
+      omissions.has(other)
+        == (not _rest.has(other.listing.sale.spec_id()) and @passes_over(list, other))
     }
 
     if not list.has(id) and list.reaches_past(omission.listing, omission.turn) {
@@ -54,7 +55,7 @@ pub fn Record.passed_over_by(self, list: Shortlist) -> List<Omission> {
 }
 
 spec fn Record.passes_over(self, list: Shortlist, omission: Omission) -> Bool {
-  id = omission.listing.sale.id()
+  id = omission.listing.sale.spec_id()
   @by_sale.get(id) == omission
     and not list.has(id)
     and list.reaches_past(omission.listing, omission.turn)

@@ -5,7 +5,7 @@ import ./collector { Collection }
 import ./columns
 import ./record { Omission }
 import ./search { Search }
-import ./strikes { Strike }
+import ./strikes { Strike, Strikes }
 
 pub fn sales_table(found: Collection, archives: [Archive]) -> Text {
   // Each sale on the list gets a row.
@@ -39,19 +39,18 @@ pub fn summary(found: Collection, archives: [Archive]) -> Text {
   // So does each sale that was passed over.
   claim last Search.passed_over returned omissions and left_out_line.calls.size == omissions.size
 
-  // Each strike either matches one of those sales, or is called unused.
-  claim last Search.passed_over returned omissions
-    and every strike in found.search.criteria.struck.typed {
-      (unused_strike_line(strike) called)
-        == not any omission in omissions { strikes.matches(strike, omission.listing.sale) }
-    }
+  // The strikes are checked against those same sales.
+  claim unused_strike_lines.calls.size == 1
+  claim before unused_strike_lines(struck, omissions) {
+    struck.typed == found.search.criteria.struck.typed
+      and last Search.passed_over returned told
+      and omissions == told
+  }
 
   unfinished = found.search.unfinished()
   passed_over = found.search.passed_over()
-  unused =
-    found.search.criteria.struck.unused_by(passed_over.map(omission => omission.listing.sale))
   var lines = passed_over.map(omission => left_out_line(omission))
-  lines.append(unused.map(strike => unused_strike_line(strike)))
+  lines.append(unused_strike_lines(found.search.criteria.struck, passed_over))
   lines.append(unfinished.map(position => unfinished_line(found, archives[position], position)))
 
   list = found.search.shortlist
@@ -84,6 +83,33 @@ fn left_out_line(omission: Omission) -> Text {
   var line = "Left out ({reason}): {sale.date} {sale.lot_label()}: {sale.title}"
   columns.make_printable(edit line)
   line
+}
+
+fn unused_strike_lines(struck: Strikes, passed_over: [Omission]) -> List<Text> {
+  // Each strike either matches a sale that has a `Left out` line, or is called unused.
+  claim every strike in struck.typed {
+    (unused_strike_line(strike) called)
+      == not any omission in passed_over { strikes.matches(strike, omission.listing.sale) }
+  }
+
+  left_out = passed_over.map(omission => omission.listing.sale)
+  unused = struck.unused_by(left_out)
+  prove every omission in passed_over { left_out.has(omission.listing.sale) }
+  prove every strike in struck.typed {
+    unused.has(strike)
+      == not any omission in passed_over { strikes.matches(strike, omission.listing.sale) }
+  }
+
+  var lines = List<Text>()
+  for at, strike in unused {
+    invariant every other: Strike {
+      (unused_strike_line(other) called) == unused[..at].has(other)
+    }
+
+    lines.push(unused_strike_line(strike))
+  }
+
+  lines
 }
 
 fn unused_strike_line(strike: Strike) -> Text {

@@ -20,7 +20,23 @@ pub data Sale is Json {
 // ways, so those aren't part of it.
 pub data SaleId { date: time.Date, house: Reading, auction: Reading, lot: Reading }
 
+// Claims use this in place of `id`, since a proof can't tell that code which builds text returns.
+pub spec fn Sale.spec_id(self) -> SaleId {
+  opaque
+
+  claim result.date == @date
+
+  SaleId {
+    date: @date,
+    house: Reading.of(@house),
+    auction: Reading.of(@auction),
+    lot: Reading.of(@lot),
+  }
+}
+
 pub fn Sale.id(self) -> SaleId {
+  claim result == @spec_id()
+
   SaleId {
     date: @date,
     house: Reading.of(@house),

@@ -171,6 +171,10 @@ pub fn Search.add_page(edit self, archive: Size, sales: [Sale], is_last: Bool) -
     sift(Listing { sale, archive }, @criteria, edit @shortlist, edit @record)
   }
 
+  prove every a: Sale, b: Sale {
+    if a.spec_id() == b.spec_id() { is_one_lot(a, b) }
+  }
+
   @taken = proof_only(@taken + sales.map(sale => Listing { sale, archive }))
 
   if is_last {

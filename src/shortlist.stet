@@ -41,10 +41,10 @@ pub type Shortlist {
   claim every entry in @by_place.entries() {
     entry.key == entry.value.place(entry.key.turn)
       and entry.key.turn < @turns
-      and @places.get(entry.value.sale.id()) == entry.key
+      and @places.get(entry.value.sale.spec_id()) == entry.key
   }
   claim every id, place in @places {
-    @by_place.get(place) is some(listing) and listing.sale.id() == id
+    @by_place.get(place) is some(listing) and listing.sale.spec_id() == id
   }
   claim @listings().size <= @wanted
 
@@ -71,7 +71,9 @@ pub fn Shortlist.to_list(self) -> List<Listing> {
   // Newest first, whatever `Rank.beats` says.
   claim every i in 0..result.size, j in 0..i { result[i].sale.date <= result[j].sale.date }
   claim every i in 0..result.size, j in 0..i { not result[i].rank().beats(result[j].rank()) }
-  claim every i in 0..result.size, j in 0..i { result[i].sale.id() != result[j].sale.id() }
+  claim every i in 0..result.size, j in 0..i {
+    result[i].sale.spec_id() != result[j].sale.spec_id()
+  }
 
   // Ties and duplicates as README.md gives them, whatever `beats` and `Sale.id` say.
   claim every i in 0..result.size, j in 0..i {
@@ -98,7 +100,7 @@ pub fn Shortlist.has_room_for(self, rank: Rank) -> Bool {
 }
 
 pub fn Shortlist.has(self, id: SaleId) -> Bool {
-  claim result == any kept in @listings() { kept.sale.id() == id }
+  claim result == any kept in @listings() { kept.sale.spec_id() == id }
 
   @places.has(id)
 }
@@ -126,7 +128,7 @@ pub fn Shortlist.take_turn(edit self) -> Int {
 // sales that are at least as good.
 pub spec fn Shortlist.accounts_for(self, listing: Listing) -> Bool {
   not @has_room_for(listing.rank()) or any kept in @listings() {
-    kept.sale.id() == listing.sale.id() and not listing.rank().beats(kept.rank())
+    kept.sale.spec_id() == listing.sale.spec_id() and not listing.rank().beats(kept.rank())
   }
 }
 
@@ -155,9 +157,18 @@ pub fn Shortlist.offer(edit self, listing: Listing) {
   id = listing.sale.id()
   if @places.get(id) is some(twin) {
     if listing.archive >= twin.archive { return }
+    prove every kept in @listings() {
+      if kept.sale.spec_id() == id { rank.beats(kept.rank()) }
+    }
+
     @remove(id)
   } else if @size() == @wanted {
     worst = @by_place.last() else panic("a full list isn't empty")
+    prove every kept in @listings() { not worst.value.rank().beats(kept.rank()) }
+    prove every kept in @listings() {
+      if kept.sale.spec_id() == worst.value.sale.spec_id() { kept == worst.value }
+    }
+
     @remove(worst.value.sale.id())
   }
 
@@ -166,25 +177,28 @@ pub fn Shortlist.offer(edit self, listing: Listing) {
   // A listing that's gone gave way to a better copy, or would no longer get on the list.
   prove every kept in (old self).listings() {
     @listings().has(kept)
-      or (kept.sale.id() == listing.sale.id() and rank.beats(kept.rank()))
+      or (kept.sale.spec_id() == listing.sale.spec_id() and rank.beats(kept.rank()))
       or not @has_room_for(kept.rank())
   }
 }
 
 fn Shortlist.remove(edit self, id: SaleId) {
-  proved require any kept in @listings() { kept.sale.id() == id }
+  proved require any kept in @listings() { kept.sale.spec_id() == id }
   claim @wanted == old @wanted and @listings().size == (old self).listings().size - 1
-  claim every kept in @listings() { kept.sale.id() != id and (old self).listings().has(kept) }
-  claim every kept in (old self).listings() { kept.sale.id() == id or @listings().has(kept) }
+  claim every kept in @listings() {
+    kept.sale.spec_id() != id and (old self).listings().has(kept)
+  }
+
+  claim every kept in (old self).listings() { kept.sale.spec_id() == id or @listings().has(kept) }
 
   place = @places.swap_remove(id) else panic("it's on the list")
   _ = @by_place.remove(place)
 }
 
 fn Shortlist.add(edit self, listing: Listing, take id: SaleId) {
-  proved require id == listing.sale.id()
+  proved require id == listing.sale.spec_id()
   proved require @listings().size < @wanted
-  proved require every kept in @listings() { kept.sale.id() != listing.sale.id() }
+  proved require every kept in @listings() { kept.sale.spec_id() != listing.sale.spec_id() }
   claim @wanted == old @wanted and @listings().size == (old self).listings().size + 1
   claim @listings().has(listing)
   claim every kept in @listings() { kept == listing or (old self).listings().has(kept) }

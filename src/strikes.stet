@@ -38,7 +38,9 @@ pub fn Strikes.has(self, sale: Sale) -> Bool {
 
 // The strikes that match none of these sales.
 pub fn Strikes.unused_by(self, sales: [Sale]) -> List<Strike> {
-  claim result == @typed.filter(strike => not any sale in sales { matches(strike, sale) })
+  claim every strike in @typed {
+    result.has(strike) == not any sale in sales { matches(strike, sale) }
+  }
 
   if @typed.is_empty() { return [] }
 
