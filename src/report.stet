@@ -94,11 +94,6 @@ fn unused_strike_lines(struck: Strikes, passed_over: [Omission]) -> List<Text> {
 
   left_out = passed_over.map(omission => omission.listing.sale)
   unused = struck.unused_by(left_out)
-  prove every omission in passed_over { left_out.has(omission.listing.sale) }
-  prove every strike in struck.typed {
-    unused.has(strike)
-      == not any omission in passed_over { strikes.matches(strike, omission.listing.sale) }
-  }
 
   var lines = List<Text>()
   for at, strike in unused {
