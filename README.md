@@ -115,8 +115,8 @@ A page is *taken in* once it has come, been decoded and been found to be in orde
 
 **The list,** for any pages in any order:
 - It's newest first, with ties in the order of the archives. It's no longer than was asked for, and
-  has no sale twice. Copies whose house, auction or lot differ at all, even invisibly, count as
-  different sales.
+  has no sale twice under names that read the same. Working out how a text reads is only tested,
+  here and for the record, strikes and idle pages.
 - It holds only sales that were taken in and that qualify. Such a sale is only missing if the list
   has another copy of it, or is full of sales that come before it or tie with it.
 - That a tie within one archive keeps that archive's order is only tested. So are finding the words
@@ -130,6 +130,12 @@ A page is *taken in* once it has come, been decoded and been found to be in orde
 - It's newest first, with ties in the order of the archives.
 - The rest is only tested: which sales of the last sale's day get a line, that none gets two, which
   copy and which reason are given, and that it doesn't depend on which archive answers first.
+
+**Strikes:**
+- A copy counts as struck exactly if its text reads the same as a `--strike`. That the text of one
+  copy's row reads the same as that of every other copy is only tested.
+- An `Unused strike:` line is made for just those strikes that match no sale in the record. Their
+  order, their number if one is repeated, and that they reach the output are only tested.
 
 **Dropping an archive:**
 - An archive is only ruled out once it has sent its last page, or its dates are past `--since`, or
@@ -157,6 +163,8 @@ A page is *taken in* once it has come, been decoded and been found to be in orde
   attempts than the limit, apart from a last try. The HTTP client is set not to retry or to reuse a
   connection, and nothing else uses the network. That an attempt is then just one request is only
   tested.
+- The client's limit for connecting is set to that of the whole attempt. That a slow TLS handshake
+  then gets that time is only tested.
 - Each Retry-After line of a refusal is taken in full, or as 60 s if it isn't blank and no delay is
   read in it. A date in it is measured from the reply's Date, or else from when the reply is read.
   Parsing those headers is only tested, including the forms with `s`, `UTC` and `+0000`. So are
@@ -177,8 +185,8 @@ A page is *taken in* once it has come, been decoded and been found to be in orde
 - As many rows are made as the list has sales, and as many `Left out` lines as the record has. A
   line is made for each unfinished archive. What they say, their order, their layout and that they
   reach the output are only tested.
-- A `Retrying`, `Trying`, `Left out` or `Unfinished:` line has no line break or other ASCII control
-  character. Other controls, and those in the table, are only tested.
+- A `Retrying`, `Trying`, `Left out`, `Unused strike:` or `Unfinished:` line has no line break or
+  other ASCII control character. Other controls, and those in the table, are only tested.
 - Once the results are printed, the exit code that's chosen is 0 only if no archive is unfinished
   and no write of the results failed. That leaves out `Retrying` and `Trying` lines. That the
   program exits with that code is only tested.
@@ -193,8 +201,9 @@ the work keeps in proportion to the number of sales.
 The tests run the whole command against fake archives that are slow, busy or broken and that cut
 their pages anywhere. They interrupt it and make its calls fail, and compare it with a model that
 reads everything. test/run.py runs the built program on real sockets, with refusals whose bodies are
-broken, hang-ups, https (for which it needs `openssl`), a page that's too large, a real Ctrl-C,
-pages of 100,000 sales, a record of 40,000 lines and 100 last tries in one search.
+broken, hang-ups, https with slow handshakes (for which it needs `openssl`), a page that's too
+large, a real Ctrl-C, pages of 100,000 sales, a record of 40,000 lines and 100 last tries in one
+search.
 
 ### Checked at run time
 That each archive's sales really are newest first, as far as they're read, that each page keeps to
