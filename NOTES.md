@@ -41,8 +41,8 @@ None.
 - A delay runs while its archive is set aside. If some is left when its last try is due, a
   `Retrying` line gives the rest. The archive stays set aside until then, and is then asked even if
   others are being read again.
-- Once its pause of more than 8 s is over, an archive that was never set aside again holds up any
-  last try that isn't yet due.
+- When a pause of more than 8 s ends, a last try that isn't yet due waits for that archive again,
+  unless that archive has been set aside before.
 - An interrupt during a last try's request is reported as `interrupted`, as for any other request.
 - A last try that fails for good, as with a 404, is reported with no count of attempts.
 - An archive's idle pages in a row, and the cursors that it has used, still count after a last try.
