@@ -286,6 +286,30 @@ test "a wrong command line is refused" {
   })
 }
 
+test "a wrong archive or timeout is refused, with what's wrong" {
+  scene(() => {
+    (options, problem) = each(
+      ("-a x=http://127.0.0.1:1 -a x=http://127.0.0.1:1", "was given twice"),
+      ("-a x=ftp://127.0.0.1:1", "needs an http or https URL"),
+      ("-a x=http://127.0.0.1:1 --timeout 0s", "has to be more than 0s"),
+    )
+    run = run_command("vase {options}")
+    expect run.exit_code == 2 and run.stdout == "" and run.stderr.contains(problem)
+  })
+}
+
+test "a direction mark is replaced in an Unfinished line, but dropped from an unused strike" {
+  scene(() => {
+    address = peer_address("north")
+    set_peer("north", :down)
+    sly = "a\u{200e}b\tc"
+    run = run_command("vase -a '{sly}={address}' --attempts 1 --strike '2026-11-20 {sly}'")
+    expect run.exit_code == 1 and run.stdout == ""
+    expect run.stderr.contains("Unfinished: a\u{fffd}b\u{fffd}c: ")
+    expect run.stderr.contains("Unused strike: 2026-11-20 ab\u{fffd}c\n")
+  })
+}
+
 // ## Idle pages
 
 // Adds an archive that sends these pages in turn, each with a new cursor but the last.
@@ -1047,6 +1071,19 @@ test "an archive that never works doesn't keep the command running" {
     run = search("")
     expect run.exit_code == 1 and run.stdout == ""
     expect run.stderr.contains("Unfinished: dead: ") and run.stderr.contains("after 5 attempts")
+  })
+}
+
+test "an archive that can't be reached is retried, and the summary says that sales may be missing" {
+  scene(() => {
+    add_archive("x", [9])
+    set_peer("x", :down)
+    (options, message) = each(
+      ("--attempts 3", "Retrying x in 1s"),
+      ("-n 1 --attempts 1", "Found 0 of 1 comparable. The list may be missing sales."),
+    )
+    run = search(options)
+    expect run.exit_code == 1 and run.stdout == "" and run.stderr.contains(message)
   })
 }
 
