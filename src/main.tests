@@ -1,103 +1,22 @@
 // These tests run the real main against fake archives, on a simulated network and clock.
-import json
 import sim
 import time
 import unix
 import server/scenarios {
-  CommandResult, FakeResponse, PeerRequest, Peers, peer_address, run_command, set_peer,
-  start_command, wait,
+  CommandResult, FakeResponse, Peers, peer_address, run_command, set_peer, start_command, wait,
 }
-import ./archives { Page }
+import ./archives { Cursor }
 import ./sales { Sale }
-import ./samples { Day, Lot, newest_of_all, sale, stock, unsold }
-import ./shortlist { Listing }
-
-with scenarios
-
-// ## The fake archives
-
-const page_size = 2
-
-// `replies` replaces the answers to some requests, by their number from 0. `page_sizes` is for the
-// first pages, and the rest have `page_size`.
-data FakeArchive {
-  sales: List<Sale>,
-  page_sizes: List<Int> = [],
-  delay_ms: Int = 0,
-  replies: Map<Int, FakeResponse> = Map(),
-  asked_at: List<Moment> = [],
-  asked_until: List<Text?> = [],
-  asked_for: List<Text?> = [],
+import ./samples { Day, Lot, Spelling, glass, newest_of_all, sale, stock, unsold }
+import ./scenes/command { accounts, arguments, as_printed, days, lots, printed, search }
+import ./scenes/fake_archives {
+  FakeArchive, FakeArchives, add_archive, add_pages, asked_at, asked_for, asked_until, busy_for,
+  page_reply, page_size, pauses, same_page, status_404, status_500,
 }
 
-shared type FakeArchives { by_name: Map<Text, FakeArchive> = Map() }
-
-FakeArchives is Peers {
-  fn respond(edit self, request: PeerRequest) -> FakeResponse {
-    expect request.route == ["GET", "sales"] and request.query.get("q") == "blue vase"
-    edit archive = @by_name.get(request.peer) else panic("no such archive")
-    archive.asked_at.push(request.at)
-    archive.asked_until.push(request.query.get("until"))
-    archive.asked_for.push(request.query.get("cursor"))
-    if archive.replies.get(archive.asked_at.size - 1) is some(reply) { return reply }
-
-    // A cursor is a page's number and the position of its first sale.
-    cursor = request.query.get("cursor") else "0-0"
-    [number, start] =
-      cursor.split('-').filter_map(part => part.to_int()) else panic("not our cursor")
-    end = min(start + (archive.page_sizes.get(number) else page_size), archive.sales.size)
-    has_more = end < archive.sales.size or number + 1 < archive.page_sizes.size
-    page = Page {
-      sales: archive.sales[start..end],
-      next: if has_more { "{number + 1}-{end}" } else { none },
-    }
-
-    FakeResponse { body: json.encode(page), delay_ms: archive.delay_ms }
-  }
-}
-
-with Peers = FakeArchives {}
-
-// Adds an archive that has a sale on each of these days. Its lot numbers are its own.
-fn add_archive(name: Str, days: [Int], delay_ms: Int = 0, replies: [(Int, FakeResponse)] = []) {
-  var sales = List<Sale>()
-  for day in days {
-    sales.push(sale(day, 100 * (Peers.by_name.size + 1) + sales.size))
-  }
-
-  Peers.by_name[name] = FakeArchive { sales, delay_ms, replies: Map.of(replies, each => each) }
-  _ = peer_address(name)
-}
-
-fn asked_at(name: Str) -> List<Moment> {
-  (Peers.by_name.get(name) else panic("no such archive")).asked_at
-}
-
-fn asked_until(name: Str) -> List<Text?> {
-  (Peers.by_name.get(name) else panic("no such archive")).asked_until
-}
-
-// The cursor of each request.
-fn asked_for(name: Str) -> List<Text?> {
-  (Peers.by_name.get(name) else panic("no such archive")).asked_for
-}
-
-// ## Running the command
+with scenarios, Peers = FakeArchives {}
 
 fn scene(story: fn()) { scenarios.run(main, autostart: false, story) }
-
-// The arguments for a search of every archive that's been added.
-fn arguments(options: Str) -> Text {
-  addresses = Peers.by_name.keys().map(name => "-a {name}={peer_address(name)}")
-  "'blue vase' {options} {addresses.join(" ")}"
-}
-
-fn search(options: Str) -> CommandResult { run_command(arguments(options)) }
-
-// The day of the month of each sale that was printed.
-fn days(table: Str) -> List<Int> {
-  table.lines().map(line => line[8..10].to_int() else panic("not a date"))
-}
 
 // ## Paging and merging
 
@@ -168,7 +87,7 @@ test "the archives are asked at the same time" {
 
 test "an archive that refuses is named, and the rest is printed" {
   scene(() => {
-    add_archive("north", [9, 7, 5], replies: [(1, FakeResponse { status: 404 })])
+    add_archive("north", [9, 7, 5], replies: [(1, status_404)])
     add_archive("south", [8, 6])
     run = search("")
     expect run.exit_code == 1 and days(run.stdout) == [9, 8, 7, 6]
@@ -181,7 +100,7 @@ test "an archive that refuses is named, and the rest is printed" {
 
 test "an archive that failed isn't unfinished if it turns out not to matter" {
   scene(() => {
-    add_archive("old", [3, 2, 1], replies: [(1, FakeResponse { status: 404 })])
+    add_archive("old", [3, 2, 1], replies: [(1, status_404)])
     add_archive("new", [9, 8, 7], delay_ms: 1000)
     run = search("-n 3")
     expect asked_at("old").size == 2
@@ -192,7 +111,6 @@ test "an archive that failed isn't unfinished if it turns out not to matter" {
 test "an archive that's out of order, or goes in circles, is left unfinished" {
   scene(() => {
     add_archive("jumbled", [5, 4, 6, 3])
-    same_page = FakeResponse { body: `{"sales":[],"next":"again"}` }
     add_archive("stuck", [], replies: [(0, same_page), (1, same_page)])
     run = search("")
     expect run.exit_code == 1 and days(run.stdout) == [5, 4]
@@ -205,8 +123,7 @@ test "an archive that's out of order, or goes in circles, is left unfinished" {
 
 test "a circle of several pages is noticed too" {
   scene(() => {
-    pages =
-      ["a", "b", "c", "a"].map(next => FakeResponse { body: json.encode(Page { sales: [], next }) })
+    pages = ["a", "b", "c", "a"].map(next => page_reply([], next))
     add_archive("stuck", [], replies: List.filled_by(4, at => (at, pages[at])))
     expect search("").stderr.lines()[0] == "Unfinished: stuck: its pages go round in a circle"
     expect asked_at("stuck").size == 4
@@ -233,8 +150,7 @@ test "a title that's more than 80 columns wide only widens its own row" {
 test "a title can't add a line or control the terminal" {
   scene(() => {
     sly = Sale { ..sale(5, 1), title: "Vase\n2026-01-31\u{1b}[2J" }
-    page = FakeResponse { body: json.encode(Page { sales: [sly], next: none }) }
-    add_archive("north", [], replies: [(0, page)])
+    add_pages("north", [[sly]])
     run = search("")
     expect days(run.stdout) == [5] and not run.stdout.contains("\u{1b}")
   })
@@ -244,8 +160,7 @@ test "nor can any other field of a sale" {
   scene(() => {
     sly = "x\n2026-01-31\u{1b}[2J"
     one = Sale { ..sale(5, 1), house: sly, auction: sly, lot: sly, currency: sly }
-    page = FakeResponse { body: json.encode(Page { sales: [one], next: none }) }
-    add_archive("north", [], replies: [(0, page)])
+    add_pages("north", [[one]])
     run = search("")
     expect days(run.stdout) == [5] and not run.stdout.contains("\u{1b}")
   })
@@ -312,14 +227,6 @@ test "a direction mark is replaced in an Unfinished line, but dropped from an un
 
 // ## Idle pages
 
-// Adds an archive that sends these pages in turn, each with a new cursor but the last.
-fn add_pages(name: Str, pages: [List<Sale>]) {
-  add_archive(name, [], replies: List.filled_by(pages.size, at => {
-    page = Page { sales: pages[at], next: if at + 1 < pages.size { "c{at}" } else { none } }
-    (at, FakeResponse { body: json.encode(page) })
-  }))
-}
-
 test "an archive that only sends empty pages is given up on after 100" {
   scene(() => {
     add_pages("x", List.filled(300, []))
@@ -367,7 +274,6 @@ test "an idle archive isn't unfinished if its dates turn out to rule it out" {
 
 test "a circle is still called one if it closes on the last idle page that's allowed" {
   scene(() => {
-    same_page = FakeResponse { body: `{"sales":[],"next":"again"}` }
     add_archive("stuck", [], replies: [(0, same_page), (1, same_page)])
     expect search("--idle-pages 2").stderr.lines()[0]
       == "Unfinished: stuck: its pages go round in a circle"
@@ -394,20 +300,6 @@ test "an archive that can't be reached gets its attempts, whatever the limit on 
   })
 }
 
-// Ways to write the names of a sale that all read the same. `label` is what's printed before the
-// lot's number.
-table Spelling | house: Str     | auction: Str | before_lot: Str | label: Str {
-  usual        | "Harlow"       | "A1"         | ""              | "Harlow, A1, lot "
-  other_case   | "HARLOW"       | "a1"         | ""              | "HARLOW, a1, lot "
-  spaced       | "Harlow "      | "A 1"        | " "             | "Harlow , A 1, lot  "
-  invisible    | "Har\u{ad}low" | "A1\u{200e}" | "\u{200f}"      | "Har\u{ad}low, A1, lot "
-  control      | "Harlow"       | "A\u{1b}1"   | "\t "           | "Harlow, A\u{fffd}1, lot \u{fffd} "
-}
-
-fn Spelling.sale(self, day: Int, lot: Int) -> Sale {
-  Sale { ..sale(day, lot), house: @house, auction: @auction, lot: "{@before_lot}{lot}" }
-}
-
 // A page's lots, which are all of one day, and whether the first attempt at it fails.
 data Turn { lots: List<Lot>, spelling: Spelling, fails_first: Bool }
 
@@ -421,12 +313,12 @@ test "an archive is asked until its idle pages in a row reach the limit, and no 
     limit = 1 + Sim.below(4)
     var replies = List<FakeResponse>(), sent = Set<Int>(), idle = 0, requests: Int? = none
     for at, Turn { lots, spelling, fails_first } in turns {
-      if fails_first { replies.push(FakeResponse { status: 500 }) }
+      if fails_first { replies.push(status_500) }
 
       // A sale isn't new just because it's spelled, worded or priced in another way.
       sales =
         lots.map(lot => Sale { ..spelling.sale(5, lot), title: "Vase {at}", currency: "C{at}" })
-      replies.push(FakeResponse { body: json.encode(Page { sales, next: "c{at}" }), delay_ms: 100 })
+      replies.push(FakeResponse { ..page_reply(sales, "c{at}"), delay_ms: 100 })
       idle = if lots.all(lot => sent.has(lot)) { idle + 1 } else { 0 }
       for lot in lots { sent.add(lot) }
       if idle == limit and requests is none { requests = replies.size }
@@ -442,12 +334,6 @@ test "an archive is asked until its idle pages in a row reach the limit, and no 
 }
 
 // ## Choosing which sales count
-
-// A sale of Harlow, Glass.
-fn glass(lot: Int, date: Str, title: Str) -> Sale {
-  day = time.Date.parse(date) else panic("not a date")
-  Sale { ..sale(1, lot), date: day, auction: "Glass", title }
-}
 
 // Adds the ticket's archive a, which has three sales to a page and ignores `until`.
 fn add_glass_archive(delay_ms: Int = 0, replies: [(Int, FakeResponse)] = []) {
@@ -467,9 +353,6 @@ fn add_glass_archive(delay_ms: Int = 0, replies: [(Int, FakeResponse)] = []) {
     replies: Map.of(replies, each => each),
   }
 }
-
-// Each printed sale, as its lot and archive.
-fn lots(table: Str) -> List<Text> { printed(table).map(sale => copy sale[11..]) }
 
 test "only sales in the window take places, and both of its ends count" {
   scene(() => {
@@ -499,7 +382,7 @@ test "with an option that chooses sales, the summary speaks of those that qualif
 
 test "every request gives the --as-of day, even a retry, and only if there is one" {
   scene(() => {
-    add_archive("north", [9, 8, 7], replies: [(1, FakeResponse { status: 500 })])
+    add_archive("north", [9, 8, 7], replies: [(1, status_500)])
     expect search("--as-of 2026-01-08").exit_code == 0
     expect search("--since 2026-01-01").exit_code == 0
     expect asked_until("north") == ["2026-01-08", "2026-01-08", "2026-01-08", none, none]
@@ -532,7 +415,7 @@ test "a list that's full of the --as-of day rules out a later archive, but not a
 test "an archive that it rules out isn't unfinished, whatever went wrong with it first" {
   scene(() => {
     add_archive("full", [5], delay_ms: 1000)
-    add_archive("refusing", [5], replies: [(0, FakeResponse { status: 404 })])
+    add_archive("refusing", [5], replies: [(0, status_404)])
     add_archive("late", [9, 8, 7], replies: [(1, busy_for(3600))])
     add_archive("jumbled", [4, 5])
     expect search("-n 1 --as-of 2026-01-05").exit_code == 0
@@ -605,11 +488,6 @@ const valuation = "--as-of 2026-06-30 --without after"
 const lot_2_line = `Left out (has "after"): 2026-06-30 Harlow, Glass, lot 2: Vase, AFTER Gallé`
 const lot_4_line = "Left out (unsold): 2026-05-01 Harlow, Glass, lot 4: Cameo vase"
 
-// The lines of the record.
-fn left_out(stderr: Str) -> List<Text> {
-  stderr.lines().filter(line => line.starts_with("Left out")).map(line => copy line)
-}
-
 test "a valuation as of a past day accounts for the sales that it passes over" {
   scene(() => {
     add_glass_archive()
@@ -636,12 +514,12 @@ test "each archive's copy is judged by itself, whichever archive is slower" {
     }
 
     two = search("-n 2 {valuation}")
-    expect two.exit_code == 0 and lots(two.stdout) == ["3 a", "2 b"] and left_out(two.stderr) == []
+    expect two.exit_code == 0 and lots(two.stdout) == ["3 a", "2 b"] and accounts(two.stderr) == []
 
     one = search("-n 1 {valuation}")
     expect one.exit_code == 0
       and lots(one.stdout) == ["3 a"]
-      and left_out(one.stderr) == [lot_2_line]
+      and accounts(one.stderr) == [lot_2_line]
   })
 }
 
@@ -655,13 +533,13 @@ test "the record doesn't wait for an archive that's ruled out" {
     expect Clock.now() - start < 1s
     expect run.exit_code == 0
       and lots(run.stdout) == ["3 a"]
-      and left_out(run.stderr) == [lot_2_line]
+      and accounts(run.stderr) == [lot_2_line]
   })
 }
 
 test "if an archive fails, the record covers what was read, and comes first" {
   scene(() => {
-    add_glass_archive(replies: [(1, FakeResponse { status: 404 })])
+    add_glass_archive(replies: [(1, status_404)])
     run = search("-n 2 {valuation}")
     expect run.exit_code == 1 and lots(run.stdout) == ["3 a"]
     expect run.stderr.lines() == [
@@ -678,7 +556,7 @@ test "the reason is the first that applies, with the first --without as it was t
     add_pages("a", [[copies[0], unsold(copies[1]), copies[2]]])
     words = "--without urn --without 'Style,\tOF' --without after"
     run = search("{words} --strike '2026-01-05 Harlow, Glass, lot 1'")
-    expect left_out(run.stderr).map(line => copy line.cut(':').0)
+    expect accounts(run.stderr).map(line => copy line.cut(':').0)
       == ["Left out (struck)", "Left out (unsold)", "Left out (has \"Style,\u{fffd}OF\")"]
   })
 }
@@ -695,7 +573,7 @@ test "--without sees past a soft hyphen, and finds a word among Chinese characte
     add_pages("a", [List.filled_by(5, at => glass(at + 1, "2026-11-20", titles[at]))])
     run = search("--without reproduction --without after --without 仿品")
     expect run.exit_code == 0 and lots(run.stdout) == ["2 a", "5 a"]
-    expect left_out(run.stderr)
+    expect accounts(run.stderr)
       == [(1, "reproduction"), (3, "after"), (4, "仿品")].map(((lot, word)) => {
         "Left out (has \"{word}\"): 2026-11-20 Harlow, Glass, lot {lot}: {titles[lot - 1]}"
       })
@@ -756,7 +634,7 @@ test "on the last sale's day, only what comes before it gets a line, whichever a
       Peers.by_name["a{position}"] = FakeArchive { sales, delay_ms: each(0, 1000) }
     }
 
-    expect left_out(search("-n 1").stderr) == [(6, 7), (5, 9), (5, 3), (5, 2)].map(
+    expect accounts(search("-n 1").stderr) == [(6, 7), (5, 9), (5, 3), (5, 2)].map(
       ((day, lot)) => "Left out (unsold): 2026-01-0{day} Harlow, A1, lot {lot}: Vase"
     )
   })
@@ -773,7 +651,7 @@ test "a sale has one line, for its first left-out copy, and none if another copy
 
     run = search("")
     expect lots(run.stdout) == ["2 b"]
-    expect left_out(run.stderr) == ["Left out (unsold): 2026-01-05 Harlow, A1, lot 1: First of a"]
+    expect accounts(run.stderr) == ["Left out (unsold): 2026-01-05 Harlow, A1, lot 1: First of a"]
   })
 }
 
@@ -783,7 +661,7 @@ test "a struck sale is left out whichever archive has it, and that reason comes 
     add_pages("b", [[sale(9, 1), sale(9, 11), sale(8, 2), sale(8, 1)]])
     run = search("--strike '2026-01-09 Harlow, A1, lot 1' --strike '2026-01-08 Harlow, A1, lot 2'")
     expect run.exit_code == 0 and lots(run.stdout) == ["11 b", "1 b", "3 a"]
-    expect left_out(run.stderr) == [
+    expect accounts(run.stderr) == [
       "Left out (struck): 2026-01-09 Harlow, A1, lot 1: Vase",
       "Left out (struck): 2026-01-08 Harlow, A1, lot 2: Vase",
     ]
@@ -930,10 +808,6 @@ test "each unused strike is given as it was typed, between the record and the un
 
 // ## Retries
 
-fn busy_for(seconds: Int) -> FakeResponse {
-  FakeResponse { status: 429, headers: [("retry-after", "{seconds}")] }
-}
-
 test "a delay is honored while the others carry on" {
   scene(() => {
     add_archive("busy", [30, 29, 28], replies: [(1, busy_for(120))])
@@ -1024,16 +898,9 @@ test "a source that keeps timing out is given up on, and its earlier pages are k
   })
 }
 
-// How long an archive was left alone before each request but the first, to the half second below.
-fn pauses(name: Str) -> List<Duration> {
-  times = asked_at(name)
-  List.filled_by(times.size - 1, at => 500ms * ((times[at + 1] - times[at]).ms() / 500))
-}
-
 test "the pause doubles from half a second to 8 s, and starts again with each page" {
   scene(() => {
-    broken = FakeResponse { status: 500 }
-    add_archive("shaky", [3, 2, 1], replies: [0, 1, 2, 3, 4, 5, 6, 8].map(at => (at, broken)))
+    add_archive("shaky", [3, 2, 1], replies: [0, 1, 2, 3, 4, 5, 6, 8].map(at => (at, status_500)))
     expect search("--attempts 8").exit_code == 0
     expect pauses("shaky") == [500ms, 1s, 2s, 4s, 8s, 8s, 8s, 0s, 500ms]
   })
@@ -1049,8 +916,11 @@ test "the pause is the longer of the usual one and the one that's asked for" {
 
 test "each page gets its own attempts" {
   scene(() => {
-    broken = FakeResponse { status: 500 }
-    add_archive("shaky", [6, 5, 4, 3, 2, 1], replies: [(0, broken), (2, broken), (4, broken)])
+    add_archive("shaky", [6, 5, 4, 3, 2, 1], replies: [
+      (0, status_500),
+      (2, status_500),
+      (4, status_500),
+    ])
     run = search("--attempts 2")
     expect run.exit_code == 0 and days(run.stdout) == [6, 5, 4, 3, 2, 1]
   })
@@ -1150,8 +1020,6 @@ test "output that's lost isn't taken for success" {
 
 // ## The last try
 
-const status_500 = FakeResponse { status: 500 }
-
 // Adds the ticket's archives. Archive a refuses the requests that have these numbers.
 fn add_shaky_and_slow(refused: [Int]) {
   Peers.by_name["a"] = FakeArchive {
@@ -1248,7 +1116,7 @@ test "a last try that fails ends its archive as a final attempt does" {
   scene(() => {
     (reply, reason) = each(
       (busy_for(3600), "responded with status 429, after 2 attempts"),
-      (FakeResponse { status: 404 }, "responded with status 404"),
+      (status_404, "responded with status 404"),
     )
     add_archive("a", [9], replies: [(0, status_500), (1, reply)])
     expect search("--attempts 1 --last-try").stderr.lines()[..2]
@@ -1259,8 +1127,7 @@ test "a last try that fails ends its archive as a final attempt does" {
 
 test "an archive that ends for any other reason gets no last try" {
   scene(() => {
-    same_page = FakeResponse { body: `{"sales":[],"next":"again"}` }
-    add_archive("gone", [9], replies: [(0, status_500), (1, FakeResponse { status: 404 })])
+    add_archive("gone", [9], replies: [(0, status_500), (1, status_404)])
     add_archive("stuck", [], replies: [(0, same_page), (1, same_page)])
     add_archive("jumbled", [4, 5])
     add_pages("idle", List.filled(9, []))
@@ -1274,10 +1141,7 @@ test "the idle pages and the cursors from before a last try still count" {
   scene(() => {
     (next, reason) =
       each(("d", "sent nothing new in 2 pages"), ("c", "its pages go round in a circle"))
-    pages = ["c", next].map(cursor => FakeResponse {
-      body: json.encode(Page { sales: [], next: cursor }),
-    })
-
+    pages = ["c", next].map(cursor => page_reply([], cursor))
     add_archive("a", [], replies: [(0, pages[0]), (1, status_500), (2, pages[1])])
     expect search("--attempts 1 --idle-pages 2 --last-try").stderr.lines()[..2]
       == ["Trying a one last time", "Unfinished: a: {reason}"]
@@ -1399,15 +1263,6 @@ test "the line about a last try can't add a line or control the terminal" {
 }
 
 // ## Against the model
-
-// Each printed sale, as its date, lot and archive.
-fn printed(table: Str) -> List<Text> {
-  table.lines().map(line => "{line[..10]} {line.words().list().last_items(2).join(" ")}")
-}
-
-fn as_printed(listing: Listing) -> Text {
-  "{listing.sale.date} {listing.sale.lot} a{listing.archive}"
-}
 
 test "the list is the same however the pages are cut, and whichever archives are slow or busy" (
   a: [(Day, Lot)],
@@ -1569,13 +1424,8 @@ test "each request comes just when it's due, whatever the archives' delays and l
       for at, Answer { delay, is_slow } in answers {
         // The first replies are staggered, so that no two archives' holds start or end together.
         delay_ms = (if is_slow { 5000 } else { 500 }) + (if at == 0 { 150 * position } else { 0 })
-        page = Page { sales: [], next: if at + 1 < answers.size { "c{at}" } else { none } }
-        reply = if delay is some(asked) {
-          busy_for(asked.seconds)
-        } else {
-          FakeResponse { body: json.encode(page) }
-        }
-
+        next: Cursor? = if at + 1 < answers.size { "c{at}" } else { none }
+        reply = if delay is some(asked) { busy_for(asked.seconds) } else { page_reply([], next) }
         replies.push((at, FakeResponse { ..reply, delay_ms }))
         script.push((1ms * delay_ms, delay))
       }
@@ -1720,13 +1570,6 @@ fn Copied.as_sale(self) -> Sale {
   if @kind.is_sold { one } else { unsold(one) }
 }
 
-// The lines of the record, and those of the unused strikes.
-fn accounts(stderr: Str) -> List<Text> {
-  stderr.lines()
-    .filter(line => line.starts_with("Left out") or line.starts_with("Unused strike"))
-    .map(line => copy line)
-}
-
 // Goes down all the copies in the list's order until the list is full. Returns the list, as
 // `printed` gives it, and the lines of `accounts`.
 fn sift(stocks: [List<Copied>], choices: Choices, wanted: Int) -> (List<Text>, List<Text>) {
@@ -1793,7 +1636,7 @@ test "when archives fail partway, the list and the record are the model's for wh
       Peers.by_name["a{position}"] = FakeArchive {
         sales: copies.map(copied => copied.as_sale()),
         delay_ms: Sim.below(3000),
-        replies: Map.of_pairs([(pages, FakeResponse { status: 404 })]),
+        replies: Map.of_pairs([(pages, status_404)]),
       }
     }
 

@@ -20,6 +20,26 @@ pub fn sale(day: Int, lot: Int) -> Sale {
   }
 }
 
+// A sale of Harlow, Glass.
+pub fn glass(lot: Int, date: Str, title: Str) -> Sale {
+  day = time.Date.parse(date) else panic("not a date")
+  Sale { ..sale(1, lot), date: day, auction: "Glass", title }
+}
+
+// Ways to write the names of a sale that all read the same. `label` is what's printed before the
+// lot's number.
+pub table Spelling | house: Str     | auction: Str | before_lot: Str | label: Str {
+  usual            | "Harlow"       | "A1"         | ""              | "Harlow, A1, lot "
+  other_case       | "HARLOW"       | "a1"         | ""              | "HARLOW, a1, lot "
+  spaced           | "Harlow "      | "A 1"        | " "             | "Harlow , A 1, lot  "
+  invisible        | "Har\u{ad}low" | "A1\u{200e}" | "\u{200f}"      | "Har\u{ad}low, A1, lot "
+  control          | "Harlow"       | "A\u{1b}1"   | "\t "           | "Harlow, A\u{fffd}1, lot \u{fffd} "
+}
+
+pub fn Spelling.sale(self, day: Int, lot: Int) -> Sale {
+  Sale { ..sale(day, lot), house: @house, auction: @auction, lot: "{@before_lot}{lot}" }
+}
+
 pub fn unsold(sale: Sale) -> Sale { Sale { ..sale, price: none, currency: none } }
 
 // An archive that has these sales, newest first.

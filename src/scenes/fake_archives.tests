@@ -1,0 +1,104 @@
+// The archives that the scenes search, and the replies that they can be told to give.
+import json
+import server/scenarios { FakeResponse, PeerRequest, Peers, peer_address }
+import ../archives { Cursor, Page }
+import ../sales { Sale }
+import ../samples { sale }
+
+pub const page_size = 2
+
+// `replies` replaces the answers to some requests, by their number from 0. `page_sizes` is for the
+// first pages, and the rest have `page_size`.
+pub data FakeArchive {
+  sales: List<Sale>,
+  page_sizes: List<Int> = [],
+  delay_ms: Int = 0,
+  replies: Map<Int, FakeResponse> = Map(),
+  asked_at: List<Moment> = [],
+  asked_until: List<Text?> = [],
+  asked_for: List<Text?> = [],
+}
+
+pub shared type FakeArchives { pub by_name: Map<Text, FakeArchive> = Map() }
+
+pub FakeArchives is Peers {
+  fn respond(edit self, request: PeerRequest) -> FakeResponse {
+    expect request.route == ["GET", "sales"] and request.query.get("q") == "blue vase"
+    edit archive = @by_name.get(request.peer) else panic("no such archive")
+    archive.asked_at.push(request.at)
+    archive.asked_until.push(request.query.get("until"))
+    archive.asked_for.push(request.query.get("cursor"))
+    if archive.replies.get(archive.asked_at.size - 1) is some(reply) { return reply }
+
+    // A cursor is a page's number and the position of its first sale.
+    cursor = request.query.get("cursor") else "0-0"
+    [number, start] =
+      cursor.split('-').filter_map(part => part.to_int()) else panic("not our cursor")
+    end = min(start + (archive.page_sizes.get(number) else page_size), archive.sales.size)
+    has_more = end < archive.sales.size or number + 1 < archive.page_sizes.size
+    page = Page {
+      sales: archive.sales[start..end],
+      next: if has_more { "{number + 1}-{end}" } else { none },
+    }
+
+    FakeResponse { body: json.encode(page), delay_ms: archive.delay_ms }
+  }
+}
+
+with scenarios, Peers = FakeArchives {}
+
+// Adds an archive that has a sale on each of these days. Its lot numbers are its own.
+pub fn add_archive(name: Str, days: [Int], delay_ms: Int = 0, replies: [(Int, FakeResponse)] = []) {
+  var sales = List<Sale>()
+  for day in days {
+    sales.push(sale(day, 100 * (Peers.by_name.size + 1) + sales.size))
+  }
+
+  Peers.by_name[name] = FakeArchive { sales, delay_ms, replies: Map.of(replies, each => each) }
+  _ = peer_address(name)
+}
+
+// Adds an archive that sends these pages in turn, each with a new cursor but the last.
+pub fn add_pages(name: Str, pages: [List<Sale>]) {
+  add_archive(name, [], replies: List.filled_by(pages.size, at => {
+    page = Page { sales: pages[at], next: if at + 1 < pages.size { "c{at}" } else { none } }
+    (at, FakeResponse { body: json.encode(page) })
+  }))
+}
+
+// ## What an archive was asked
+
+pub fn asked_at(name: Str) -> List<Moment> {
+  (Peers.by_name.get(name) else panic("no such archive")).asked_at
+}
+
+pub fn asked_until(name: Str) -> List<Text?> {
+  (Peers.by_name.get(name) else panic("no such archive")).asked_until
+}
+
+// The cursor of each request.
+pub fn asked_for(name: Str) -> List<Text?> {
+  (Peers.by_name.get(name) else panic("no such archive")).asked_for
+}
+
+// How long an archive was left alone before each request but the first, to the half second below.
+pub fn pauses(name: Str) -> List<Duration> {
+  times = asked_at(name)
+  List.filled_by(times.size - 1, at => 500ms * ((times[at + 1] - times[at]).ms() / 500))
+}
+
+// ## Replies
+
+pub const status_500 = FakeResponse { status: 500 }
+pub const status_404 = FakeResponse { status: 404 }
+
+// An archive that sends this twice is going round in a circle.
+pub const same_page = FakeResponse { body: `{"sales":[],"next":"again"}` }
+
+pub fn busy_for(seconds: Int) -> FakeResponse {
+  FakeResponse { status: 429, headers: [("retry-after", "{seconds}")] }
+}
+
+pub fn page_reply(sales: [Sale], next: Cursor?) -> FakeResponse {
+  FakeResponse { body: json.encode(Page { sales, next }) }
+}
