@@ -10,8 +10,8 @@ import ./sales { Sale }
 import ./samples { Day, Lot, Spelling, glass, newest_of_all, sale, stock, unsold }
 import ./scenes/command { accounts, arguments, as_printed, days, lots, printed, search }
 import ./scenes/fake_archives {
-  FakeArchive, FakeArchives, add_archive, add_pages, asked_at, asked_for, asked_until, busy_for,
-  page_reply, page_size, pauses, same_page, status_404, status_500,
+  FakeArchives, add_archive, asked_at, asked_for, asked_until, busy_for, failing, in_turn,
+  page_reply, page_size, pauses, same_page, sold_on, status_404, status_500,
 }
 
 with scenarios, Peers = FakeArchives {}
@@ -22,8 +22,8 @@ fn scene(story: fn()) { scenarios.run(main, autostart: false, story) }
 
 test "the newest sales are merged, and no page is asked for in vain" {
   scene(() => {
-    add_archive("north", [30, 28, 26, 24, 22, 20])
-    add_archive("south", [29, 3, 2, 1])
+    add_archive("north", sold_on([30, 28, 26, 24, 22, 20]))
+    add_archive("south", sold_on([29, 3, 2, 1]))
     expect search("-n 3") == CommandResult {
       stdout: """
         2026-01-30  1,200.00 GBP  Vase  Harlow, A1, lot 100  north
@@ -40,8 +40,8 @@ test "the newest sales are merged, and no page is asked for in vain" {
 
 test "a slow archive is waited for, since it may have the newest sales" {
   scene(() => {
-    add_archive("quick", [9, 8, 7, 6])
-    add_archive("slow", [30, 29, 28, 27, 26, 25], delay_ms: 9000)
+    add_archive("quick", sold_on([9, 8, 7, 6]))
+    add_archive("slow", sold_on([30, 29, 28, 27, 26, 25]), delay_ms: 9000)
     expect days(search("-n 3").stdout) == [30, 29, 28]
     expect asked_at("quick").size == 2 and asked_at("slow").size == 2
   })
@@ -52,7 +52,7 @@ test "an empty page isn't the last, wherever it comes" {
     var page_sizes = List.filled(6, 1)
     page_sizes.insert(each(0..=6), 0)
     sales = [9, 8, 7, 6, 5, 4].map(day => sale(day, 1))
-    Peers.by_name["north"] = FakeArchive { sales, page_sizes }
+    add_archive("north", sales, page_sizes: page_sizes)
     run = search("")
     expect run.exit_code == 0 and days(run.stdout) == [9, 8, 7, 6, 5, 4]
     expect asked_at("north").size == 7
@@ -63,10 +63,7 @@ test "an archive is followed for as many pages as it takes, and no more" {
   scene(() => {
     // One long run of empty pages, and then a sale on each.
     page_sizes = List.filled(250, 0) + List.filled(260, 1)
-    Peers.by_name["north"] = FakeArchive {
-      sales: List.filled_by(260, lot => sale(5, lot)),
-      page_sizes,
-    }
+    add_archive("north", List.filled_by(260, lot => sale(5, lot)), page_sizes: page_sizes)
 
     run = search("-n 250 --idle-pages 251")
     expect run.exit_code == 0 and run.stdout.lines().size == 250
@@ -76,7 +73,7 @@ test "an archive is followed for as many pages as it takes, and no more" {
 
 test "the archives are asked at the same time" {
   scene(() => {
-    for name in ["a", "b", "c"] { add_archive(name, [4, 3, 2, 1], delay_ms: 5000) }
+    for name in ["a", "b", "c"] { add_archive(name, sold_on([4, 3, 2, 1]), delay_ms: 5000) }
     start = Clock.now()
     run = search("-n 20")
     expect Clock.now() - start < 11s
@@ -87,8 +84,8 @@ test "the archives are asked at the same time" {
 
 test "an archive that refuses is named, and the rest is printed" {
   scene(() => {
-    add_archive("north", [9, 7, 5], replies: [(1, status_404)])
-    add_archive("south", [8, 6])
+    add_archive("north", sold_on([9, 7, 5]), replies: [(1, status_404)])
+    add_archive("south", sold_on([8, 6]))
     run = search("")
     expect run.exit_code == 1 and days(run.stdout) == [9, 8, 7, 6]
     expect run.stderr.lines() == [
@@ -100,8 +97,8 @@ test "an archive that refuses is named, and the rest is printed" {
 
 test "an archive that failed isn't unfinished if it turns out not to matter" {
   scene(() => {
-    add_archive("old", [3, 2, 1], replies: [(1, status_404)])
-    add_archive("new", [9, 8, 7], delay_ms: 1000)
+    add_archive("old", sold_on([3, 2, 1]), replies: [(1, status_404)])
+    add_archive("new", sold_on([9, 8, 7]), delay_ms: 1000)
     run = search("-n 3")
     expect asked_at("old").size == 2
     expect run.exit_code == 0 and days(run.stdout) == [9, 8, 7]
@@ -110,8 +107,8 @@ test "an archive that failed isn't unfinished if it turns out not to matter" {
 
 test "an archive that's out of order, or goes in circles, is left unfinished" {
   scene(() => {
-    add_archive("jumbled", [5, 4, 6, 3])
-    add_archive("stuck", [], replies: [(0, same_page), (1, same_page)])
+    add_archive("jumbled", sold_on([5, 4, 6, 3]))
+    add_archive("stuck", replies: [(0, same_page), (1, same_page)])
     run = search("")
     expect run.exit_code == 1 and days(run.stdout) == [5, 4]
     expect run.stderr.lines()[..2] == [
@@ -124,7 +121,7 @@ test "an archive that's out of order, or goes in circles, is left unfinished" {
 test "a circle of several pages is noticed too" {
   scene(() => {
     pages = ["a", "b", "c", "a"].map(next => page_reply([], next))
-    add_archive("stuck", [], replies: List.filled_by(4, at => (at, pages[at])))
+    add_archive("stuck", replies: in_turn(pages))
     expect search("").stderr.lines()[0] == "Unfinished: stuck: its pages go round in a circle"
     expect asked_at("stuck").size == 4
   })
@@ -135,9 +132,7 @@ test "a title that's more than 80 columns wide only widens its own row" {
     (letters, width) = each((81, 10), (420, 10), (80, 80))
     long = "x".repeat(letters)
     titles: List<Text> = ["Vase", "Cameo vase", long]
-    Peers.by_name["north"] = FakeArchive {
-      sales: List.filled_by(3, at => Sale { ..sale(5, at + 1), title: titles[at] }),
-    }
+    add_archive("north", List.filled_by(3, at => Sale { ..sale(5, at + 1), title: titles[at] }))
 
     expect search("").stdout.lines() == [
       "2026-01-05  1,200.00 GBP  {"Vase".pad_end(width)}  Harlow, A1, lot 1  north",
@@ -150,7 +145,7 @@ test "a title that's more than 80 columns wide only widens its own row" {
 test "a title can't add a line or control the terminal" {
   scene(() => {
     sly = Sale { ..sale(5, 1), title: "Vase\n2026-01-31\u{1b}[2J" }
-    add_pages("north", [[sly]])
+    add_archive("north", [sly])
     run = search("")
     expect days(run.stdout) == [5] and not run.stdout.contains("\u{1b}")
   })
@@ -160,7 +155,7 @@ test "nor can any other field of a sale" {
   scene(() => {
     sly = "x\n2026-01-31\u{1b}[2J"
     one = Sale { ..sale(5, 1), house: sly, auction: sly, lot: sly, currency: sly }
-    add_pages("north", [[one]])
+    add_archive("north", [one])
     run = search("")
     expect days(run.stdout) == [5] and not run.stdout.contains("\u{1b}")
   })
@@ -229,8 +224,8 @@ test "a direction mark is replaced in an Unfinished line, but dropped from an un
 
 test "an archive that only sends empty pages is given up on after 100" {
   scene(() => {
-    add_pages("x", List.filled(300, []))
-    add_archive("g", [9, 8])
+    add_archive("x", page_sizes: List.filled(300, 0))
+    add_archive("g", sold_on([9, 8]))
     run = search("-n 2")
     expect asked_at("x").size == 100
     expect run.exit_code == 1 and days(run.stdout) == [9, 8]
@@ -243,7 +238,7 @@ test "an archive that only sends empty pages is given up on after 100" {
 
 test "an archive that keeps sending the same sale is given up on, and the sale is kept" {
   scene(() => {
-    add_pages("x", List.filled(20, [sale(1, 8)]))
+    add_archive("x", List.filled(20, sale(1, 8)), page_sizes: List.filled(20, 1))
     (limit, pages) = each((3, "3 pages"), (1, "1 page"))
     run = search("-n 10 --idle-pages {limit}")
     expect asked_at("x").size == 1 + limit
@@ -255,7 +250,7 @@ test "an archive that keeps sending the same sale is given up on, and the sale i
 
 test "a new sale starts the count again, and an archive whose last page is idle has finished" {
   scene(() => {
-    add_pages("x", [[], [], [sale(1, 8)], [], [], [sale(1, 9)], [], [], []])
+    add_archive("x", [sale(1, 8), sale(1, 9)], page_sizes: [0, 0, 1, 0, 0, 1, 0, 0, 0])
     run = search("-n 10 --idle-pages 3")
     expect asked_at("x").size == 9
     expect run.exit_code == 0 and printed(run.stdout) == ["2026-01-01 8 x", "2026-01-01 9 x"]
@@ -264,8 +259,8 @@ test "a new sale starts the count again, and an archive whose last page is idle 
 
 test "an idle archive isn't unfinished if its dates turn out to rule it out" {
   scene(() => {
-    add_pages("x", List.filled(20, [sale(1, 8)]))
-    add_archive("new", [9, 8], delay_ms: 1000)
+    add_archive("x", List.filled(20, sale(1, 8)), page_sizes: List.filled(20, 1))
+    add_archive("new", sold_on([9, 8]), delay_ms: 1000)
     run = search("-n 2 --idle-pages 3")
     expect asked_at("x").size == 4
     expect run.exit_code == 0 and days(run.stdout) == [9, 8]
@@ -274,7 +269,7 @@ test "an idle archive isn't unfinished if its dates turn out to rule it out" {
 
 test "a circle is still called one if it closes on the last idle page that's allowed" {
   scene(() => {
-    add_archive("stuck", [], replies: [(0, same_page), (1, same_page)])
+    add_archive("stuck", replies: [(0, same_page), (1, same_page)])
     expect search("--idle-pages 2").stderr.lines()[0]
       == "Unfinished: stuck: its pages go round in a circle"
   })
@@ -290,7 +285,7 @@ test "the limit on idle pages has to be a whole number, and at least 1" {
 
 test "an archive that can't be reached gets its attempts, whatever the limit on idle pages" {
   scene(() => {
-    add_archive("x", [9])
+    add_archive("x", sold_on([9]))
     set_peer("x", :down)
     (limit, attempts, ending) = each((1, 2, "after 2 attempts"), (1_000_000, 1, "after 1 attempt"))
     run = search("--idle-pages {limit} --attempts {attempts}")
@@ -308,7 +303,7 @@ test "an archive is asked until its idle pages in a row reach the limit, and no 
 ) {
   scene(() => {
     // Another archive has already sent all of these sales, and so takes their places on the list.
-    add_pages("other", [[1, 2, 3, 4].map(lot => sale(5, lot))])
+    add_archive("other", [1, 2, 3, 4].map(lot => sale(5, lot)), page_sizes: [4])
 
     limit = 1 + Sim.below(4)
     var replies = List<FakeResponse>(), sent = Set<Int>(), idle = 0, requests: Int? = none
@@ -325,7 +320,7 @@ test "an archive is asked until its idle pages in a row reach the limit, and no 
     }
 
     replies.push(FakeResponse { body: `{"sales":[]}` })
-    add_archive("x", [], replies: List.filled_by(replies.size, at => (at, replies[at])))
+    add_archive("x", replies: in_turn(replies))
     run = search("--idle-pages {limit}")
     expect asked_at("x").size == (requests else replies.size)
     expect run.exit_code == if requests is none { 0 } else { 1 }
@@ -335,7 +330,7 @@ test "an archive is asked until its idle pages in a row reach the limit, and no 
 
 // ## Choosing which sales count
 
-// Adds the ticket's archive a, which has three sales to a page and ignores `until`.
+// Adds archive a, which has seven lots of Harlow, Glass, three to a page, and ignores `until`.
 fn add_glass_archive(delay_ms: Int = 0, replies: [(Int, FakeResponse)] = []) {
   sales: List<Sale> = [
     glass(1, "2026-09-01", "Cameo vase"),
@@ -346,17 +341,12 @@ fn add_glass_archive(delay_ms: Int = 0, replies: [(Int, FakeResponse)] = []) {
     glass(6, "2026-03-01", "Cameo vase"),
     glass(7, "2026-02-01", "After Daum"),
   ]
-  Peers.by_name["a"] = FakeArchive {
-    sales,
-    page_sizes: [3, 3],
-    delay_ms,
-    replies: Map.of(replies, each => each),
-  }
+  add_archive("a", sales, page_sizes: [3, 3], delay_ms: delay_ms, replies: replies)
 }
 
 test "only sales in the window take places, and both of its ends count" {
   scene(() => {
-    add_archive("north", [9, 8, 7, 6, 5, 4])
+    add_archive("north", sold_on([9, 8, 7, 6, 5, 4]))
     expect days(search("--as-of 2026-01-06").stdout) == [6, 5, 4]
     expect days(search("--since 2026-01-08").stdout) == [9, 8]
     expect days(search("--since 2026-01-07 --as-of 2026-01-07").stdout) == [7]
@@ -366,7 +356,7 @@ test "only sales in the window take places, and both of its ends count" {
 
 test "with an option that chooses sales, the summary speaks of those that qualify" {
   scene(() => {
-    add_archive("north", [9, 8])
+    add_archive("north", sold_on([9, 8]))
     (option, warning) = each(
       ("--as-of 2026-01-09", ""),
       ("--since 2026-01-01", ""),
@@ -382,7 +372,7 @@ test "with an option that chooses sales, the summary speaks of those that qualif
 
 test "every request gives the --as-of day, even a retry, and only if there is one" {
   scene(() => {
-    add_archive("north", [9, 8, 7], replies: [(1, status_500)])
+    add_archive("north", sold_on([9, 8, 7]), replies: [(1, status_500)])
     expect search("--as-of 2026-01-08").exit_code == 0
     expect search("--since 2026-01-01").exit_code == 0
     expect asked_until("north") == ["2026-01-08", "2026-01-08", "2026-01-08", none, none]
@@ -391,7 +381,7 @@ test "every request gives the --as-of day, even a retry, and only if there is on
 
 test "an archive is ruled out once its dates are past --since, and not while they're on it" {
   scene(() => {
-    add_archive("north", [9, 8, 8, 7, 6, 5, 4, 3])
+    add_archive("north", sold_on([9, 8, 8, 7, 6, 5, 4, 3]))
     (since, requests) = each((9, 1), (8, 2), (7, 3))
     run = search("--since 2026-01-0{since}")
     expect run.exit_code == 0 and days(run.stdout) == [9, 8, 8, 7].filter(day => day >= since)
@@ -401,9 +391,9 @@ test "an archive is ruled out once its dates are past --since, and not while the
 
 test "a list that's full of the --as-of day rules out a later archive, but not an earlier one" {
   scene(() => {
-    add_archive("earlier", [9, 8, 4], delay_ms: 2000)
-    add_archive("full", [5, 5, 5, 5])
-    add_archive("later", [5], delay_ms: 9000)
+    add_archive("earlier", sold_on([9, 8, 4]), delay_ms: 2000)
+    add_archive("full", sold_on([5, 5, 5, 5]))
+    add_archive("later", sold_on([5]), delay_ms: 9000)
     start = Clock.now()
     run = search("-n 2 --as-of 2026-01-05")
     expect 4s <= Clock.now() - start < 5s
@@ -414,17 +404,17 @@ test "a list that's full of the --as-of day rules out a later archive, but not a
 
 test "an archive that it rules out isn't unfinished, whatever went wrong with it first" {
   scene(() => {
-    add_archive("full", [5], delay_ms: 1000)
-    add_archive("refusing", [5], replies: [(0, status_404)])
-    add_archive("late", [9, 8, 7], replies: [(1, busy_for(3600))])
-    add_archive("jumbled", [4, 5])
+    add_archive("full", sold_on([5]), delay_ms: 1000)
+    add_archive("refusing", sold_on([5]), replies: [(0, status_404)])
+    add_archive("late", sold_on([9, 8, 7]), replies: [(1, busy_for(3600))])
+    add_archive("jumbled", sold_on([4, 5]))
     expect search("-n 1 --as-of 2026-01-05").exit_code == 0
   })
 }
 
 test "all of the options may be given together, and the window may be one day" {
   scene(() => {
-    add_archive("x", [9])
+    add_archive("x", sold_on([9]))
     set_peer("x", :down)
     window = "--since 2026-06-01 --as-of 2026-06-01"
     strike = "--strike '2026-06-01 Harlow, Glass, lot 41'"
@@ -445,7 +435,8 @@ test "a page of sales that are too late isn't idle" {
 test "an unsold lot takes no place, and its page is used and isn't idle" {
   scene(() => {
     free = Sale { ..sale(6, 4), price: 0 }
-    add_pages("x", [[sale(9, 1), unsold(sale(8, 2))], [unsold(sale(7, 3))], [free, sale(5, 5)]])
+    sales = [sale(9, 1), unsold(sale(8, 2)), unsold(sale(7, 3)), free, sale(5, 5)]
+    add_archive("x", sales, page_sizes: [2, 1, 2])
     run = search("-n 2 --idle-pages 1")
     expect run.exit_code == 0 and days(run.stdout) == [9, 6]
   })
@@ -453,7 +444,7 @@ test "an unsold lot takes no place, and its page is used and isn't idle" {
 
 test "sales outside the window still have to be in order" {
   scene(() => {
-    add_archive("jumbled", [8, 9, 3])
+    add_archive("jumbled", sold_on([8, 9, 3]))
     run = search("--as-of 2026-01-05")
     expect run.exit_code == 1 and run.stdout == ""
     expect run.stderr.lines()[0] == "Unfinished: jumbled: sent sales that aren't newest first"
@@ -508,10 +499,7 @@ test "each archive's copy is judged by itself, whichever archive is slower" {
   scene(() => {
     (a_ms, b_ms) = each((0, 1000), (1000, 0))
     add_glass_archive(a_ms)
-    Peers.by_name["b"] = FakeArchive {
-      sales: [glass(2, "2026-06-30", "Gallé vase")],
-      delay_ms: b_ms,
-    }
+    add_archive("b", [glass(2, "2026-06-30", "Gallé vase")], delay_ms: b_ms)
 
     two = search("-n 2 {valuation}")
     expect two.exit_code == 0 and lots(two.stdout) == ["3 a", "2 b"] and accounts(two.stderr) == []
@@ -526,7 +514,7 @@ test "each archive's copy is judged by itself, whichever archive is slower" {
 test "the record doesn't wait for an archive that's ruled out" {
   scene(() => {
     add_glass_archive()
-    add_archive("b", [])
+    add_archive("b")
     set_peer("b", :stall)
     start = Clock.now()
     run = search("-n 1 {valuation}")
@@ -553,7 +541,7 @@ test "if an archive fails, the record covers what was read, and comes first" {
 test "the reason is the first that applies, with the first --without as it was typed" {
   scene(() => {
     copies = [1, 2, 3].map(lot => glass(lot, "2026-01-05", "After Daum, in the style of Gallé"))
-    add_pages("a", [[copies[0], unsold(copies[1]), copies[2]]])
+    add_archive("a", [copies[0], unsold(copies[1]), copies[2]], page_sizes: [3])
     words = "--without urn --without 'Style,\tOF' --without after"
     run = search("{words} --strike '2026-01-05 Harlow, Glass, lot 1'")
     expect accounts(run.stderr).map(line => copy line.cut(':').0)
@@ -570,7 +558,8 @@ test "--without sees past a soft hyphen, and finds a word among Chinese characte
       "清代仿品花瓶",
       "仿古精品",
     ]
-    add_pages("a", [List.filled_by(5, at => glass(at + 1, "2026-11-20", titles[at]))])
+    sales = List.filled_by(5, at => glass(at + 1, "2026-11-20", titles[at]))
+    add_archive("a", sales, page_sizes: [5])
     run = search("--without reproduction --without after --without 仿品")
     expect run.exit_code == 0 and lots(run.stdout) == ["2 a", "5 a"]
     expect accounts(run.stderr)
@@ -603,22 +592,22 @@ test "an unsold lot gets its line without any option, and the summary allows for
 test "with no option, the summary only speaks of sales that qualify if one has a line" {
   scene(() => {
     (may, april) = (glass(1, "2026-05-01", "Vase"), glass(2, "2026-04-01", "Vase"))
-    Peers.by_name["a"] = FakeArchive { sales: [unsold(may), april] }
+    add_archive("a", [unsold(may), april])
     line = "Left out (unsold): 2026-05-01 Harlow, Glass, lot 1: Vase"
     expect search("").stderr.lines()
       == [line, "Found 1 of 10 comparables. The archives have no more that qualify."]
     expect search("-n 1").stderr.lines()
       == [line, "Found 1 of 1 comparable. No archive has a newer one that qualifies."]
 
-    Peers.by_name["a"] = FakeArchive { sales: [may, unsold(april)] }
+    add_archive("a", [may, unsold(april)])
     expect search("-n 1").stderr == "Found 1 of 1 comparable. No archive has a newer one.\n"
   })
 }
 
 test "an unsold copy of a sale that's listed doesn't change the summary" {
   scene(() => {
-    add_pages("a", [[unsold(sale(5, 1))]])
-    add_pages("b", [[sale(5, 1)]])
+    add_archive("a", [unsold(sale(5, 1))])
+    add_archive("b", [sale(5, 1)])
     expect search("").stderr == "Found 1 of 10 comparables. The archives have no more.\n"
   })
 }
@@ -630,9 +619,7 @@ test "on the last sale's day, only what comes before it gets a line, whichever a
       [unsold(sale(5, 3)), unsold(sale(5, 2)), sale(5, 4), unsold(sale(5, 1))],
       [unsold(sale(6, 7)), unsold(sale(5, 8))],
     ]
-    for position, sales in stocks {
-      Peers.by_name["a{position}"] = FakeArchive { sales, delay_ms: each(0, 1000) }
-    }
+    for position, sales in stocks { add_archive("a{position}", sales, delay_ms: each(0, 1000)) }
 
     expect accounts(search("-n 1").stderr) == [(6, 7), (5, 9), (5, 3), (5, 2)].map(
       ((day, lot)) => "Left out (unsold): 2026-01-0{day} Harlow, A1, lot {lot}: Vase"
@@ -646,7 +633,7 @@ test "a sale has one line, for its first left-out copy, and none if another copy
       first = Sale { ..unsold(sale(5, 1)), title: "First of {name}" }
       second = if name == "a" { unsold(sale(4, 2)) } else { sale(4, 2) }
       sales: List<Sale> = [first, unsold(sale(5, 1)), second]
-      Peers.by_name[name] = FakeArchive { sales, delay_ms: each(0, 1000) }
+      add_archive(name, sales, delay_ms: each(0, 1000))
     }
 
     run = search("")
@@ -657,8 +644,8 @@ test "a sale has one line, for its first left-out copy, and none if another copy
 
 test "a struck sale is left out whichever archive has it, and that reason comes before unsold" {
   scene(() => {
-    add_pages("a", [[sale(9, 1), unsold(sale(8, 2)), sale(7, 3)]])
-    add_pages("b", [[sale(9, 1), sale(9, 11), sale(8, 2), sale(8, 1)]])
+    add_archive("a", [sale(9, 1), unsold(sale(8, 2)), sale(7, 3)], page_sizes: [3])
+    add_archive("b", [sale(9, 1), sale(9, 11), sale(8, 2), sale(8, 1)], page_sizes: [4])
     run = search("--strike '2026-01-09 Harlow, A1, lot 1' --strike '2026-01-08 Harlow, A1, lot 2'")
     expect run.exit_code == 0 and lots(run.stdout) == ["11 b", "1 b", "3 a"]
     expect accounts(run.stderr) == [
@@ -670,9 +657,7 @@ test "a struck sale is left out whichever archive has it, and that reason comes 
 
 test "a strike has to read the same as what the table prints" {
   scene(() => {
-    Peers.by_name["a"] = FakeArchive {
-      sales: [Sale { ..sale(9, 1), house: "Har\u{200e}low,\tLtd" }],
-    }
+    add_archive("a", [Sale { ..sale(9, 1), house: "Har\u{200e}low,\tLtd" }])
 
     expect search("").stdout.contains("  Harlow,\u{fffd}Ltd, A1, lot 1  ")
     expect search("--strike '2026-01-09 harlow,\u{fffd}Ltd, A1, lot 1'").stdout == ""
@@ -699,8 +684,8 @@ test "after an interrupt, the record covers what was read" {
 test "a sale that's left out can't add a line or control the terminal" {
   scene(() => {
     sly = "x\n\u{1b}[2J\u{9b}\u{200e}"
-    add_pages("x", [
-      [Sale { ..unsold(sale(5, 1)), house: sly, auction: sly, lot: sly, title: sly }],
+    add_archive("x", [
+      unsold(Sale { ..sale(5, 1), house: sly, auction: sly, lot: sly, title: sly }),
     ])
     shown = "x\u{fffd}\u{fffd}[2J\u{fffd}"
     expect search("").stderr.lines()[0]
@@ -728,8 +713,8 @@ fn drouot_copies() -> List<Sale> {
 
 // Archive a has lot 41a and an older sale, and b has just this one.
 fn add_drouot_archives(other: Sale) {
-  Peers.by_name["a"] = FakeArchive { sales: [drouot(), glass(7, "2026-01-01", "Vase")] }
-  Peers.by_name["b"] = FakeArchive { sales: [other] }
+  add_archive("a", [drouot(), glass(7, "2026-01-01", "Vase")])
+  add_archive("b", [other])
 }
 
 test "copies whose names read the same take one place" {
@@ -769,7 +754,7 @@ test "a strike leaves out every copy that reads the same, whether it's typed or 
 
 test "a strike is called unused if it matches no sale, or only one that the list doesn't reach" {
   scene(() => {
-    add_pages("a", [[glass(41, "2026-11-20", "Vase"), glass(7, "2026-01-01", "Vase")]])
+    add_archive("a", [glass(41, "2026-11-20", "Vase"), glass(7, "2026-01-01", "Vase")])
     (mistyped, too_old) = ("2026-11-20 Harlow, Glass, lot 14", "2026-01-01 Harlow, Glass, lot 7")
     run = search("-n 1 --strike '{mistyped}' --strike '{too_old}'")
     expect run.exit_code == 0 and lots(run.stdout) == ["41 a"]
@@ -783,8 +768,8 @@ test "a strike is called unused if it matches no sale, or only one that the list
 
 test "each unused strike is given as it was typed, between the record and the unfinished archives" {
   scene(() => {
-    add_pages("a", [[unsold(glass(4, "2026-05-01", "Cameo vase"))]])
-    add_archive("x", [9])
+    add_archive("a", [unsold(glass(4, "2026-05-01", "Cameo vase"))])
+    add_archive("x", sold_on([9]))
     set_peer("x", :down)
     typed = [
       "2026-11-20 Harlow, Glass, lot 41",
@@ -810,8 +795,8 @@ test "each unused strike is given as it was typed, between the record and the un
 
 test "a delay is honored while the others carry on" {
   scene(() => {
-    add_archive("busy", [30, 29, 28], replies: [(1, busy_for(120))])
-    add_archive("free", [9, 8, 7, 6, 5, 4], delay_ms: 1000)
+    add_archive("busy", sold_on([30, 29, 28]), replies: [(1, busy_for(120))])
+    add_archive("free", sold_on([9, 8, 7, 6, 5, 4]), delay_ms: 1000)
     run = search("")
     expect run.exit_code == 0 and days(run.stdout) == [30, 29, 28, 9, 8, 7, 6, 5, 4]
     expect run.stderr.lines()[0] == "Retrying busy in 120s: responded with status 429"
@@ -826,7 +811,7 @@ test "a delay is honored even if a proxy adds one of its own" {
   scene(() => {
     values: List<Text> = each(["1", "120"], ["soon", "120"], ["120, 120"])
     busy = FakeResponse { status: 429, headers: values.map(value => ("retry-after", value)) }
-    add_archive("busy", [9], replies: [(0, busy)])
+    add_archive("busy", sold_on([9]), replies: [(0, busy)])
     expect search("").exit_code == 0
     expect pauses("busy") == [120s]
   })
@@ -847,7 +832,7 @@ test "a delay is honored in any of its forms, and one that can't be read counts 
       headers: [("date", "Wed, 06 Jan 2027 10:00:00 GMT"), ("retry-after", retry_after)],
     }
 
-    add_archive("busy", [9], replies: [(0, busy)])
+    add_archive("busy", sold_on([9]), replies: [(0, busy)])
     expect search("").exit_code == 0
     expect pauses("busy") == [pause]
   })
@@ -856,10 +841,10 @@ test "a delay is honored in any of its forms, and one that can't be read counts 
 test "however many archives are waiting, the next one isn't held up" {
   scene(() => {
     for number in 0..40 {
-      add_archive("busy{number}", [1], replies: [(0, busy_for(120))])
+      add_archive("busy{number}", sold_on([1]), replies: [(0, busy_for(120))])
     }
 
-    add_archive("free", [9, 8, 7])
+    add_archive("free", sold_on([9, 8, 7]))
     start = Clock.now()
     expect search("").exit_code == 0
     expect asked_at("free")[1] - start < 2s and Clock.now() - start < 123s
@@ -875,7 +860,7 @@ test "a delay that's given as a date lasts until then, even if the reply has no 
       delay_ms: 4000,
     }
 
-    add_archive("busy", [9, 8, 7], delay_ms: 5000, replies: [(1, busy)])
+    add_archive("busy", sold_on([9, 8, 7]), delay_ms: 5000, replies: [(1, busy)])
     expect days(search("").stdout) == [9, 8, 7]
     expect until <= asked_at("busy")[2] < until + 1s
   })
@@ -884,8 +869,8 @@ test "a delay that's given as a date lasts until then, even if the reply has no 
 test "a source that keeps timing out is given up on, and its earlier pages are kept" {
   scene(() => {
     late = FakeResponse { delay_ms: 60_000 }
-    add_archive("stuck", [9, 7, 5], replies: [(1, late), (2, late), (3, late)])
-    add_archive("fine", [8, 6])
+    add_archive("stuck", sold_on([9, 7, 5]), replies: [(1, late), (2, late), (3, late)])
+    add_archive("fine", sold_on([8, 6]))
     run = search("--attempts 3 --timeout 2s")
     expect run.exit_code == 1 and days(run.stdout) == [9, 8, 7, 6]
     expect run.stderr.lines() == [
@@ -900,7 +885,7 @@ test "a source that keeps timing out is given up on, and its earlier pages are k
 
 test "the pause doubles from half a second to 8 s, and starts again with each page" {
   scene(() => {
-    add_archive("shaky", [3, 2, 1], replies: [0, 1, 2, 3, 4, 5, 6, 8].map(at => (at, status_500)))
+    add_archive("shaky", sold_on([3, 2, 1]), replies: failing([0, 1, 2, 3, 4, 5, 6, 8]))
     expect search("--attempts 8").exit_code == 0
     expect pauses("shaky") == [500ms, 1s, 2s, 4s, 8s, 8s, 8s, 0s, 500ms]
   })
@@ -908,7 +893,7 @@ test "the pause doubles from half a second to 8 s, and starts again with each pa
 
 test "the pause is the longer of the usual one and the one that's asked for" {
   scene(() => {
-    add_archive("busy", [1], replies: [(0, busy_for(0)), (1, busy_for(30)), (2, busy_for(1))])
+    add_archive("busy", sold_on([1]), replies: in_turn([busy_for(0), busy_for(30), busy_for(1)]))
     expect search("").exit_code == 0
     expect pauses("busy") == [500ms, 30s, 2s]
   })
@@ -916,11 +901,7 @@ test "the pause is the longer of the usual one and the one that's asked for" {
 
 test "each page gets its own attempts" {
   scene(() => {
-    add_archive("shaky", [6, 5, 4, 3, 2, 1], replies: [
-      (0, status_500),
-      (2, status_500),
-      (4, status_500),
-    ])
+    add_archive("shaky", sold_on([6, 5, 4, 3, 2, 1]), replies: failing([0, 2, 4]))
     run = search("--attempts 2")
     expect run.exit_code == 0 and days(run.stdout) == [6, 5, 4, 3, 2, 1]
   })
@@ -928,7 +909,7 @@ test "each page gets its own attempts" {
 
 test "a reply may take 10 s by default" {
   scene(() => {
-    add_archive("late", [9], replies: [(0, FakeResponse { delay_ms: 60_000 })])
+    add_archive("late", sold_on([9]), replies: [(0, FakeResponse { delay_ms: 60_000 })])
     expect search("").exit_code == 0
     expect 10s < asked_at("late")[1] - asked_at("late")[0] < 11s
   })
@@ -936,7 +917,7 @@ test "a reply may take 10 s by default" {
 
 test "an archive that never works doesn't keep the command running" {
   scene(() => {
-    add_archive("dead", [9])
+    add_archive("dead", sold_on([9]))
     set_peer("dead", each(:down, :drop, :stall, :status(429), :status(503)))
     run = search("")
     expect run.exit_code == 1 and run.stdout == ""
@@ -946,7 +927,7 @@ test "an archive that never works doesn't keep the command running" {
 
 test "an archive that can't be reached is retried, and the summary says that sales may be missing" {
   scene(() => {
-    add_archive("x", [9])
+    add_archive("x", sold_on([9]))
     set_peer("x", :down)
     (options, message) = each(
       ("--attempts 3", "Retrying x in 1s"),
@@ -962,10 +943,10 @@ test "an archive that can't be reached is retried, and the summary says that sal
 test "an archive that can't improve the list isn't waited for" {
   scene(() => {
     holdup = each(busy_for(3600), FakeResponse { delay_ms: 9000 })
-    add_archive("old", [3, 2, 1], replies: [(1, holdup)])
+    add_archive("old", sold_on([3, 2, 1]), replies: [(1, holdup)])
 
     // The page that rules it out may be the last, or not.
-    add_archive("new", [9, 8, 7, 6, 5].first_items(each(3, 5)), delay_ms: 1000)
+    add_archive("new", sold_on([9, 8, 7, 6, 5].first_items(each(3, 5))), delay_ms: 1000)
     start = Clock.now()
     run = search("-n 3")
     expect Clock.now() - start < 3s
@@ -977,8 +958,8 @@ test "an archive that can't improve the list isn't waited for" {
 test "an archive that still can is waited for, however long it asks" {
   scene(() => {
     delay = each(1h, 72h)
-    add_archive("busy", [30, 29, 28], replies: [(1, busy_for(delay.seconds()))])
-    add_archive("free", [9, 8, 7], delay_ms: 1000)
+    add_archive("busy", sold_on([30, 29, 28]), replies: [(1, busy_for(delay.seconds()))])
+    add_archive("free", sold_on([9, 8, 7]), delay_ms: 1000)
     process = start_command(arguments("-n 3"))
     expect process.wait_for_exit(delay + 1m) == 0 and days(process.stdout()) == [30, 29, 28]
     expect asked_at("busy")[2] - asked_at("busy")[1] >= delay
@@ -989,10 +970,10 @@ test "an archive that still can is waited for, however long it asks" {
 
 test "an interrupt prints what was found, and names just the archives that were unfinished" {
   scene(() => {
-    add_archive("done", [20])
-    add_archive("dropped", [2, 1, 1])
-    add_archive("waiting", [30, 29, 28], replies: [(1, busy_for(3600))])
-    add_archive("silent", [31], delay_ms: 9000)
+    add_archive("done", sold_on([20]))
+    add_archive("dropped", sold_on([2, 1, 1]))
+    add_archive("waiting", sold_on([30, 29, 28]), replies: [(1, busy_for(3600))])
+    add_archive("silent", sold_on([31]), delay_ms: 9000)
     process = start_command(arguments("-n 3"))
     wait(2s)
 
@@ -1010,7 +991,7 @@ test "an interrupt prints what was found, and names just the archives that were 
 
 test "output that's lost isn't taken for success" {
   scene(() => {
-    add_archive("north", [9], delay_ms: 1000)
+    add_archive("north", sold_on([9]), delay_ms: 1000)
     process = start_command(arguments(""), has_piped_output: true)
     process.close_output()
     expect process.wait_for_exit(5s) == 3
@@ -1020,17 +1001,17 @@ test "output that's lost isn't taken for success" {
 
 // ## The last try
 
-// Adds the ticket's archives. Archive a refuses the requests that have these numbers.
-fn add_shaky_and_slow(refused: [Int]) {
-  Peers.by_name["a"] = FakeArchive {
-    sales: [(1, "09"), (2, "07"), (3, "05")].map(
-      ((lot, month)) => glass(lot, "2026-{month}-01", "Vase")
-    ),
+// Adds a, which has three pages of one sale and refuses the requests that have these numbers, and
+// b, which takes 2 s to send the newest sale of all.
+fn add_shaky_and_slow(refused: [Int], last_refusal: FakeResponse = status_500) {
+  add_archive(
+    "a",
+    [(1, "09"), (2, "07"), (3, "05")].map(((lot, month)) => glass(lot, "2026-{month}-01", "Vase")),
     page_sizes: [1, 1],
-    replies: Map.of(refused, at => (at, status_500)),
-  }
+    replies: refused.map(at => (at, if at == refused.last() { last_refusal } else { status_500 })),
+  )
 
-  Peers.by_name["b"] = FakeArchive { sales: [glass(4, "2026-10-01", "Vase")], delay_ms: 2000 }
+  add_archive("b", [glass(4, "2026-10-01", "Vase")], delay_ms: 2000)
 }
 
 test "an archive that's set aside is asked again as soon as the others are done, and carries on" {
@@ -1058,10 +1039,7 @@ test "there's no last try without the option" {
 
 test "an archive that's ruled out while it's set aside gets no last try, and isn't waited for" {
   scene(() => {
-    add_shaky_and_slow([1, 2])
-    refusal = each(status_500, busy_for(3600))
-    edit a = Peers.by_name.get("a") else panic("it was added")
-    a.replies[2] = refusal
+    add_shaky_and_slow([1, 2], last_refusal: each(status_500, busy_for(3600)))
     start = Clock.now()
     run = search("--attempts 2 --last-try -n 2")
     expect Clock.now() - start < 3s
@@ -1098,7 +1076,7 @@ test "each archive that can't be reached has one more attempt counted, but only 
       ("x", "--attempts 1", 0, "after 1 attempt"),
     )
     for name in names.words() {
-      add_archive(name, [9])
+      add_archive(name, sold_on([9]))
       set_peer(name, :down)
     }
 
@@ -1118,7 +1096,7 @@ test "a last try that fails ends its archive as a final attempt does" {
       (busy_for(3600), "responded with status 429, after 2 attempts"),
       (status_404, "responded with status 404"),
     )
-    add_archive("a", [9], replies: [(0, status_500), (1, reply)])
+    add_archive("a", sold_on([9]), replies: [(0, status_500), (1, reply)])
     expect search("--attempts 1 --last-try").stderr.lines()[..2]
       == ["Trying a one last time", "Unfinished: a: {reason}"]
     expect pauses("a") == [0s]
@@ -1127,10 +1105,10 @@ test "a last try that fails ends its archive as a final attempt does" {
 
 test "an archive that ends for any other reason gets no last try" {
   scene(() => {
-    add_archive("gone", [9], replies: [(0, status_500), (1, status_404)])
-    add_archive("stuck", [], replies: [(0, same_page), (1, same_page)])
-    add_archive("jumbled", [4, 5])
-    add_pages("idle", List.filled(9, []))
+    add_archive("gone", sold_on([9]), replies: [(0, status_500), (1, status_404)])
+    add_archive("stuck", replies: [(0, same_page), (1, same_page)])
+    add_archive("jumbled", sold_on([4, 5]))
+    add_archive("idle", page_sizes: List.filled(9, 0))
     run = search("--attempts 2 --idle-pages 3 --last-try")
     expect run.stderr.count("Unfinished: ") == 4 and not run.stderr.contains("Trying")
     expect ["gone", "stuck", "jumbled", "idle"].map(name => asked_at(name).size) == [2, 2, 1, 3]
@@ -1142,7 +1120,7 @@ test "the idle pages and the cursors from before a last try still count" {
     (next, reason) =
       each(("d", "sent nothing new in 2 pages"), ("c", "its pages go round in a circle"))
     pages = ["c", next].map(cursor => page_reply([], cursor))
-    add_archive("a", [], replies: [(0, pages[0]), (1, status_500), (2, pages[1])])
+    add_archive("a", replies: [(0, pages[0]), (1, status_500), (2, pages[1])])
     expect search("--attempts 1 --idle-pages 2 --last-try").stderr.lines()[..2]
       == ["Trying a one last time", "Unfinished: a: {reason}"]
   })
@@ -1151,10 +1129,10 @@ test "the idle pages and the cursors from before a last try still count" {
 test "the last tries wait for an archive that's being retried, and not for each other" {
   scene(() => {
     for name in ["a", "b"] {
-      add_archive(name, [9, 8, 7], delay_ms: 5000, replies: [(0, status_500), (1, status_500)])
+      add_archive(name, sold_on([9, 8, 7]), delay_ms: 5000, replies: failing([0, 1]))
     }
 
-    add_archive("busy", [6], replies: [(0, busy_for(8))])
+    add_archive("busy", sold_on([6]), replies: [(0, busy_for(8))])
     expect search("--attempts 2 --last-try").exit_code == 0
     for name in ["a", "b"] { expect 0s <= asked_at(name)[2] - asked_at("busy")[1] < 100ms }
   })
@@ -1163,16 +1141,10 @@ test "the last tries wait for an archive that's being retried, and not for each 
 test "a last try waits for another archive's pause of 8 s, but not for a longer one" {
   scene(() => {
     seconds = each(3600, 9, 8)
-    Peers.by_name["a"] = FakeArchive {
-      sales: [1, 2].map(lot => glass(lot, "2026-11-20", "Vase")),
-      replies: Map.of([0, 1], at => (at, status_500)),
-    }
+    add_archive("a", [1, 2].map(lot => glass(lot, "2026-11-20", "Vase")), replies: failing([0, 1]))
 
-    Peers.by_name["b"] = FakeArchive {
-      sales: [glass(3, "2020-01-01", "Vase")],
-      page_sizes: [1, 0],
-      replies: Map.of_pairs([(1, busy_for(seconds))]),
-    }
+    old_sale = glass(3, "2020-01-01", "Vase")
+    add_archive("b", [old_sale], page_sizes: [1, 0], replies: [(1, busy_for(seconds))])
 
     process = start_command(arguments("-n 2 --attempts 2 --last-try"))
     wait(if seconds == 8 { 9s } else { 2s })
@@ -1185,9 +1157,9 @@ test "a last try waits for another archive's pause of 8 s, but not for a longer 
 test "a last try waits for what's left of its archive's delay, and holds up no other" {
   scene(() => {
     (seconds, is_left) = each((2, false), (6, true), (120, true))
-    add_archive("busy", [9], replies: [(0, busy_for(seconds))])
-    add_archive("shaky", [8, 7, 6], delay_ms: 3000, replies: [(0, status_500)])
-    add_archive("slow", [5], delay_ms: 5000)
+    add_archive("busy", sold_on([9]), replies: [(0, busy_for(seconds))])
+    add_archive("shaky", sold_on([8, 7, 6]), delay_ms: 3000, replies: [(0, status_500)])
+    add_archive("slow", sold_on([5]), delay_ms: 5000)
     run = search("--attempts 1 --last-try")
     expect run.exit_code == 0 and days(run.stdout) == [9, 8, 7, 6, 5]
 
@@ -1200,8 +1172,8 @@ test "a last try waits for what's left of its archive's delay, and holds up no o
 
 test "a wait for the rest of a delay is cut short if another's last try rules the archive out" {
   scene(() => {
-    add_archive("old", [3, 2, 1], replies: [(1, busy_for(3600))])
-    add_archive("new", [9, 8, 7], delay_ms: 1000, replies: [(0, status_500)])
+    add_archive("old", sold_on([3, 2, 1]), replies: [(1, busy_for(3600))])
+    add_archive("new", sold_on([9, 8, 7]), delay_ms: 1000, replies: [(0, status_500)])
     start = Clock.now()
     run = search("-n 3 --attempts 1 --last-try")
     expect Clock.now() - start < 3s and asked_at("old").size == 2
@@ -1216,7 +1188,7 @@ test "after an interrupt, an archive that's still set aside is named with what p
     for name in each(["a", "slow"], ["slow", "a"]) {
       add_archive(
         name,
-        [9],
+        sold_on([9]),
         delay_ms: 9000,
         replies: if name == "a" { [(0, status_500)] } else { [] },
       )
@@ -1244,7 +1216,7 @@ test "an archive is still set aside while its delay runs, but not once its last 
       ),
       (status_500, "Trying a one last time", "interrupted"),
     )
-    add_archive("a", [9], delay_ms: 9000, replies: [(0, refusal)])
+    add_archive("a", sold_on([9]), delay_ms: 9000, replies: [(0, refusal)])
     process = start_command(arguments("--attempts 1 --last-try"))
     wait(2s)
     process.signal(:int)
@@ -1272,13 +1244,14 @@ test "the list is the same however the pages are cut, and whichever archives are
   scene(() => {
     stocks = [stock(a), stock(b), stock(c)]
     for position, sales in stocks {
-      replies = Map.of_pairs([(Sim.below(4), busy_for(Sim.below(5)))])
-      Peers.by_name["a{position}"] = FakeArchive {
+      replies = [(Sim.below(4), busy_for(Sim.below(5)))]
+      add_archive(
+        "a{position}",
         sales,
         page_sizes: List.filled_by(Sim.below(8), _ => Sim.below(4)),
         delay_ms: Sim.below(3000),
-        replies,
-      }
+        replies: replies,
+      )
     }
 
     // A stock may repeat one sale for hundreds of pages, so the limit is above any number of pages.
@@ -1320,11 +1293,12 @@ test "with last tries, the requests and the list are the model's, whoever is slo
     stocks = [stock(a), stock(b), stock(c)]
     for position, sales in stocks {
       refused = List.filled_by(Sim.below(6), _ => Sim.below(6))
-      Peers.by_name["a{position}"] = FakeArchive {
+      add_archive(
+        "a{position}",
         sales,
         delay_ms: Sim.below(3000),
-        replies: Map.of(refused, at => (at, busy_for(at))),
-      }
+        replies: refused.map(at => (at, busy_for(at))),
+      )
     }
 
     wanted = 1 + Sim.below(20)
@@ -1430,7 +1404,7 @@ test "each request comes just when it's due, whatever the archives' delays and l
         script.push((1ms * delay_ms, delay))
       }
 
-      add_archive("a{position}", [], replies: replies)
+      add_archive("a{position}", replies: replies)
       scripts.push(script)
     }
 
@@ -1462,7 +1436,7 @@ test "whenever it's interrupted, it prints what it had, and names each archive t
     var sent = List<List<Sale>>()
     for position, sales in stocks {
       seconds_per_page = 1 + Sim.below(3)
-      Peers.by_name["a{position}"] = FakeArchive { sales, delay_ms: 1000 * seconds_per_page }
+      add_archive("a{position}", sales, delay_ms: 1000 * seconds_per_page)
       sent.push(sales.first_items(page_size * (seconds / seconds_per_page)))
     }
 
@@ -1490,7 +1464,7 @@ test "whatever fails, a sale is only missing if its archive is named" {
       stock([(4, 2), (4, 1), (3, 3), (3, 2), (3, 4), (1, 2)]),
       stock([(4, 3), (3, 4), (2, 2), (1, 3)]),
     ]
-    for position, sales in stocks { Peers.by_name["a{position}"] = FakeArchive { sales } }
+    for position, sales in stocks { add_archive("a{position}", sales) }
 
     // A command that's killed has no chance to print.
     command = arguments("-n 7 --attempts {each("1", "3", "1 --last-try")}")
@@ -1514,7 +1488,7 @@ test "whatever fails, a sale is only missing if its archive is named" {
 
 test "a summary that's lost isn't taken for one that was given" {
   scene(() => {
-    add_archive("north", [9])
+    add_archive("north", sold_on([9]))
     command = arguments("")
     run = simulate(replay: "error(Stderr.write, 1, failed(other))", () => run_command(command))
     expect run.exit_code == 3 and days(run.stdout) == [9]
@@ -1608,11 +1582,12 @@ test "the list and the record are the model's, however the pages are cut and who
     for position, copies in stocks {
       // An archive may heed `until`, or not.
       latest = if Sim.below(2) == 0 { choices.as_of else 4 } else { 4 }
-      Peers.by_name["a{position}"] = FakeArchive {
-        sales: copies.filter(copied => copied.day <= latest).map(copied => copied.as_sale()),
+      add_archive(
+        "a{position}",
+        copies.filter(copied => copied.day <= latest).map(copied => copied.as_sale()),
         page_sizes: List.filled_by(Sim.below(8), _ => Sim.below(4)),
         delay_ms: Sim.below(3000),
-      }
+      )
     }
 
     wanted = 1 + Sim.below(8)
@@ -1633,11 +1608,12 @@ test "when archives fail partway, the list and the record are the model's for wh
       copies = drawn.sorted_by(copied => -copied.day)
       pages = Sim.below(5)
       sent.push(copies.first_items(page_size * pages))
-      Peers.by_name["a{position}"] = FakeArchive {
-        sales: copies.map(copied => copied.as_sale()),
+      add_archive(
+        "a{position}",
+        copies.map(copied => copied.as_sale()),
         delay_ms: Sim.below(3000),
-        replies: Map.of_pairs([(pages, status_404)]),
-      }
+        replies: [(pages, status_404)],
+      )
     }
 
     wanted = 1 + Sim.below(8)

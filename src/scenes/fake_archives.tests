@@ -7,13 +7,12 @@ import ../samples { sale }
 
 pub const page_size = 2
 
-// `replies` replaces the answers to some requests, by their number from 0. `page_sizes` is for the
-// first pages, and the rest have `page_size`.
+// What `add_archive` was given, and the requests that have come since.
 pub data FakeArchive {
   sales: List<Sale>,
-  page_sizes: List<Int> = [],
-  delay_ms: Int = 0,
-  replies: Map<Int, FakeResponse> = Map(),
+  page_sizes: List<Int>,
+  delay_ms: Int,
+  replies: Map<Int, FakeResponse>,
   asked_at: List<Moment> = [],
   asked_until: List<Text?> = [],
   asked_for: List<Text?> = [],
@@ -47,23 +46,25 @@ pub FakeArchives is Peers {
 
 with scenarios, Peers = FakeArchives {}
 
-// Adds an archive that has a sale on each of these days. Its lot numbers are its own.
-pub fn add_archive(name: Str, days: [Int], delay_ms: Int = 0, replies: [(Int, FakeResponse)] = []) {
-  var sales = List<Sale>()
-  for day in days {
-    sales.push(sale(day, 100 * (Peers.by_name.size + 1) + sales.size))
-  }
-
-  Peers.by_name[name] = FakeArchive { sales, delay_ms, replies: Map.of(replies, each => each) }
+// Adds an archive that has these sales, or replaces the one of that name. `page_sizes` is for its
+// first pages, and the rest have `page_size`. `replies` replaces the answers to some requests, by
+// their number from 0.
+pub fn add_archive(
+  name: Str,
+  sales: [Sale] = [],
+  page_sizes: [Int] = [],
+  delay_ms: Int = 0,
+  replies: [(Int, FakeResponse)] = [],
+) {
+  Peers.by_name[name] = FakeArchive { sales, page_sizes, delay_ms, replies: Map.of_pairs(replies) }
   _ = peer_address(name)
 }
 
-// Adds an archive that sends these pages in turn, each with a new cursor but the last.
-pub fn add_pages(name: Str, pages: [List<Sale>]) {
-  add_archive(name, [], replies: List.filled_by(pages.size, at => {
-    page = Page { sales: pages[at], next: if at + 1 < pages.size { "c{at}" } else { none } }
-    (at, FakeResponse { body: json.encode(page) })
-  }))
+// A sale on each of these days, for the archive that's added next. Its lot numbers are its own:
+// the first archive's start at 100, and the second's at 200.
+pub fn sold_on(days: [Int]) -> List<Sale> {
+  first_lot = 100 * (Peers.by_name.size + 1)
+  List.filled_by(days.size, at => sale(days[at], first_lot + at))
 }
 
 // ## What an archive was asked
@@ -101,4 +102,14 @@ pub fn busy_for(seconds: Int) -> FakeResponse {
 
 pub fn page_reply(sales: [Sale], next: Cursor?) -> FakeResponse {
   FakeResponse { body: json.encode(Page { sales, next }) }
+}
+
+// Answers the first requests with these replies.
+pub fn in_turn(replies: [FakeResponse]) -> List<(Int, FakeResponse)> {
+  List.filled_by(replies.size, at => (at, replies[at]))
+}
+
+// Answers the requests that have these numbers with status 500.
+pub fn failing(requests: [Int]) -> List<(Int, FakeResponse)> {
+  requests.map(at => (at, status_500))
 }
