@@ -8,15 +8,13 @@ import server/scenarios {
 import ./archives { Cursor }
 import ./sales { Sale }
 import ./samples { Day, Lot, Spelling, glass, newest_of_all, sale, stock, unsold }
-import ./scenes/command { accounts, arguments, as_printed, days, lots, printed, search }
+import ./scenes/command { accounts, arguments, as_printed, days, lots, printed, scene, search }
 import ./scenes/fake_archives {
-  FakeArchives, add_archive, asked_at, asked_for, asked_until, busy_for, failing, in_turn,
-  page_reply, page_size, pauses, same_page, sold_on, status_404, status_500,
+  FakeArchives, add_archive, add_glass_archive, asked_at, asked_for, asked_until, busy_for, failing,
+  in_turn, page_reply, page_size, pauses, same_page, sold_on, status_404, status_500,
 }
 
 with scenarios, Peers = FakeArchives {}
-
-fn scene(story: fn()) { scenarios.run(main, autostart: false, story) }
 
 // ## Paging and merging
 
@@ -127,99 +125,6 @@ test "a circle of several pages is noticed too" {
   })
 }
 
-test "a title that's more than 80 columns wide only widens its own row" {
-  scene(() => {
-    (letters, width) = each((81, 10), (420, 10), (80, 80))
-    long = "x".repeat(letters)
-    titles: List<Text> = ["Vase", "Cameo vase", long]
-    add_archive("north", List.filled_by(3, at => Sale { ..sale(5, at + 1), title: titles[at] }))
-
-    expect search("").stdout.lines() == [
-      "2026-01-05  1,200.00 GBP  {"Vase".pad_end(width)}  Harlow, A1, lot 1  north",
-      "2026-01-05  1,200.00 GBP  {"Cameo vase".pad_end(width)}  Harlow, A1, lot 2  north",
-      "2026-01-05  1,200.00 GBP  {long}  Harlow, A1, lot 3  north",
-    ]
-  })
-}
-
-test "a title can't add a line or control the terminal" {
-  scene(() => {
-    sly = Sale { ..sale(5, 1), title: "Vase\n2026-01-31\u{1b}[2J" }
-    add_archive("north", [sly])
-    run = search("")
-    expect days(run.stdout) == [5] and not run.stdout.contains("\u{1b}")
-  })
-}
-
-test "nor can any other field of a sale" {
-  scene(() => {
-    sly = "x\n2026-01-31\u{1b}[2J"
-    one = Sale { ..sale(5, 1), house: sly, auction: sly, lot: sly, currency: sly }
-    add_archive("north", [one])
-    run = search("")
-    expect days(run.stdout) == [5] and not run.stdout.contains("\u{1b}")
-  })
-}
-
-test "nor can the lines about retries and unfinished archives" {
-  scene(() => {
-    address = peer_address("north")
-    set_peer("north", :status(503))
-    name = "a\nb\u{1b}[2J\u{9b}\u{202e}"
-    run = run_command("vase --attempts 2 -a '{name}={address}'")
-    shown = "a\u{fffd}b\u{fffd}[2J\u{fffd}\u{fffd}"
-    expect run.stderr.lines() == [
-      "Retrying {shown} in 500ms: responded with status 503",
-      "Unfinished: {shown}: responded with status 503, after 2 attempts",
-      "Found 0 of 10 comparables. The list may be missing sales.",
-    ]
-  })
-}
-
-test "a wrong command line is refused" {
-  scene(() => {
-    run = run_command(
-      each(
-        "vase",
-        "' ' -a a=http://a.example",
-        "vase -a a=http://a.example -n 0",
-        "vase -a a=http://a.example --timeout 0s",
-        "vase -a a=http://a.example --attempts 0",
-        "vase -a http://a.example",
-        "vase -a =http://a.example",
-        "vase -a ' =http://a.example'",
-        "vase -a a=ftp://a.example",
-        "vase -a a=http://a.example -a a=http://b.example",
-      )
-    )
-    expect run.exit_code == 2 and run.stdout == ""
-  })
-}
-
-test "a wrong archive or timeout is refused, with what's wrong" {
-  scene(() => {
-    (options, problem) = each(
-      ("-a x=http://127.0.0.1:1 -a x=http://127.0.0.1:1", "was given twice"),
-      ("-a x=ftp://127.0.0.1:1", "needs an http or https URL"),
-      ("-a x=http://127.0.0.1:1 --timeout 0s", "has to be more than 0s"),
-    )
-    run = run_command("vase {options}")
-    expect run.exit_code == 2 and run.stdout == "" and run.stderr.contains(problem)
-  })
-}
-
-test "a direction mark is replaced in an Unfinished line, but dropped from an unused strike" {
-  scene(() => {
-    address = peer_address("north")
-    set_peer("north", :down)
-    sly = "a\u{200e}b\tc"
-    run = run_command("vase -a '{sly}={address}' --attempts 1 --strike '2026-11-20 {sly}'")
-    expect run.exit_code == 1 and run.stdout == ""
-    expect run.stderr.contains("Unfinished: a\u{fffd}b\u{fffd}c: ")
-    expect run.stderr.contains("Unused strike: 2026-11-20 ab\u{fffd}c\n")
-  })
-}
-
 // ## Idle pages
 
 test "an archive that only sends empty pages is given up on after 100" {
@@ -275,14 +180,6 @@ test "a circle is still called one if it closes on the last idle page that's all
   })
 }
 
-test "the limit on idle pages has to be a whole number, and at least 1" {
-  scene(() => {
-    (limit, problem) = each(("0", "at least 1"), ("many", "integer"))
-    run = run_command("vase -a x=http://x.example --idle-pages {limit}")
-    expect run.exit_code == 2 and run.stdout == "" and run.stderr.contains(problem)
-  })
-}
-
 test "an archive that can't be reached gets its attempts, whatever the limit on idle pages" {
   scene(() => {
     add_archive("x", sold_on([9]))
@@ -329,20 +226,6 @@ test "an archive is asked until its idle pages in a row reach the limit, and no 
 }
 
 // ## Choosing which sales count
-
-// Adds archive a, which has seven lots of Harlow, Glass, three to a page, and ignores `until`.
-fn add_glass_archive(delay_ms: Int = 0, replies: [(Int, FakeResponse)] = []) {
-  sales: List<Sale> = [
-    glass(1, "2026-09-01", "Cameo vase"),
-    glass(2, "2026-06-30", "Vase, AFTER Gallé"),
-    glass(3, "2026-06-30", "Afternoon vase"),
-    unsold(glass(4, "2026-05-01", "Cameo vase")),
-    glass(5, "2026-04-01", "Cameo vase"),
-    glass(6, "2026-03-01", "Cameo vase"),
-    glass(7, "2026-02-01", "After Daum"),
-  ]
-  add_archive("a", sales, page_sizes: [3, 3], delay_ms: delay_ms, replies: replies)
-}
 
 test "only sales in the window take places, and both of its ends count" {
   scene(() => {
@@ -448,28 +331,6 @@ test "sales outside the window still have to be in order" {
     run = search("--as-of 2026-01-05")
     expect run.exit_code == 1 and run.stdout == ""
     expect run.stderr.lines()[0] == "Unfinished: jumbled: sent sales that aren't newest first"
-  })
-}
-
-test "a wrong choice of sales is refused, by the name of its option" {
-  scene(() => {
-    (options, name) = each(
-      ("--as-of 2026-02-30", "--as-of"),
-      ("--as-of 2026-6-1", "--as-of"),
-      ("--since 2026-02-29", "--since"),
-      ("--since 2026-06-02 --as-of 2026-06-01", "--since"),
-      ("--strike 'Harlow, Glass, lot 41'", "--strike"),
-      ("--strike '2026-02-30 Harlow, Glass, lot 41'", "--strike"),
-      ("--strike '2026-06-01 Harlow' --strike 2026-06-01", "--strike"),
-      ("--strike '2026-06-01 '", "--strike"),
-      ("--strike '2026-06-01  '", "--strike"),
-      ("--strike '2026-11-20   '", "--strike"),
-      ("--without ''", "--without"),
-      ("--without \u{ad}", "--without"),
-      ("--without after --without ', !'", "--without"),
-    )
-    run = run_command("vase -a x=http://x.example {options}")
-    expect run.exit_code == 2 and run.stdout == "" and run.stderr.contains(name)
   })
 }
 
@@ -678,18 +539,6 @@ test "after an interrupt, the record covers what was read" {
       "Unfinished: a (read back to 2026-03-01): interrupted",
       "Found 5 of 10 comparables. The list may be missing sales.",
     ]
-  })
-}
-
-test "a sale that's left out can't add a line or control the terminal" {
-  scene(() => {
-    sly = "x\n\u{1b}[2J\u{9b}\u{200e}"
-    add_archive("x", [
-      unsold(Sale { ..sale(5, 1), house: sly, auction: sly, lot: sly, title: sly }),
-    ])
-    shown = "x\u{fffd}\u{fffd}[2J\u{fffd}"
-    expect search("").stderr.lines()[0]
-      == "Left out (unsold): 2026-01-05 {shown}, {shown}, lot {shown}: {shown}"
   })
 }
 
@@ -1222,15 +1071,6 @@ test "an archive is still set aside while its delay runs, but not once its last 
     process.signal(:int)
     expect process.wait_for_exit(1s) == 130
     expect process.stderr().lines()[..2] == [line, "Unfinished: a: {reason}"]
-  })
-}
-
-test "the line about a last try can't add a line or control the terminal" {
-  scene(() => {
-    address = peer_address("north")
-    set_peer("north", :status(503))
-    run = run_command("vase --attempts 1 --last-try -a 'a\nb\u{1b}[2J={address}'")
-    expect run.stderr.lines()[0] == "Trying a\u{fffd}b\u{fffd}[2J one last time"
   })
 }
 

@@ -1,9 +1,13 @@
 // Runs the command in a scene, and reads what it printed.
 import server/scenarios { CommandResult, Peers, peer_address, run_command }
+import ../main
 import ../shortlist { Listing }
 import ./fake_archives { FakeArchives }
 
 with scenarios, Peers = FakeArchives {}
+
+// Runs a story in which commands start the real main, on a simulated network and clock.
+pub fn scene(story: fn()) { scenarios.run(main.main, autostart: false, story) }
 
 // The arguments for a search of every archive that's been added.
 pub fn arguments(options: Str) -> Text {

@@ -3,7 +3,7 @@ import json
 import server/scenarios { FakeResponse, PeerRequest, Peers, peer_address }
 import ../archives { Cursor, Page }
 import ../sales { Sale }
-import ../samples { sale }
+import ../samples { glass, sale, unsold }
 
 pub const page_size = 2
 
@@ -65,6 +65,20 @@ pub fn add_archive(
 pub fn sold_on(days: [Int]) -> List<Sale> {
   first_lot = 100 * (Peers.by_name.size + 1)
   List.filled_by(days.size, at => sale(days[at], first_lot + at))
+}
+
+// Adds archive a, which has seven lots of Harlow, Glass, three to a page, and ignores `until`.
+pub fn add_glass_archive(delay_ms: Int = 0, replies: [(Int, FakeResponse)] = []) {
+  sales: List<Sale> = [
+    glass(1, "2026-09-01", "Cameo vase"),
+    glass(2, "2026-06-30", "Vase, AFTER Gallé"),
+    glass(3, "2026-06-30", "Afternoon vase"),
+    unsold(glass(4, "2026-05-01", "Cameo vase")),
+    glass(5, "2026-04-01", "Cameo vase"),
+    glass(6, "2026-03-01", "Cameo vase"),
+    glass(7, "2026-02-01", "After Daum"),
+  ]
+  add_archive("a", sales, page_sizes: [3, 3], delay_ms: delay_ms, replies: replies)
 }
 
 // ## What an archive was asked
