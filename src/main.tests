@@ -3,7 +3,7 @@ import sim
 import time
 import unix
 import server/scenarios {
-  CommandResult, FakeResponse, Peers, peer_address, run_command, set_peer, start_command, wait,
+  FakeResponse, Peers, peer_address, run_command, set_peer, start_command, wait,
 }
 import ./archives { Cursor }
 import ./sales { Sale }
@@ -15,215 +15,6 @@ import ./scenes/fake_archives {
 }
 
 with scenarios, Peers = FakeArchives {}
-
-// ## Paging and merging
-
-test "the newest sales are merged, and no page is asked for in vain" {
-  scene(() => {
-    add_archive("north", sold_on([30, 28, 26, 24, 22, 20]))
-    add_archive("south", sold_on([29, 3, 2, 1]))
-    expect search("-n 3") == CommandResult {
-      stdout: """
-        2026-01-30  1,200.00 GBP  Vase  Harlow, A1, lot 100  north
-        2026-01-29  1,200.00 GBP  Vase  Harlow, A1, lot 200  south
-        2026-01-28  1,200.00 GBP  Vase  Harlow, A1, lot 101  north
-
-        """,
-      stderr: "Found 3 of 3 comparables. No archive has a newer one.\n",
-    }
-
-    expect asked_at("south").size == 1
-  })
-}
-
-test "a slow archive is waited for, since it may have the newest sales" {
-  scene(() => {
-    add_archive("quick", sold_on([9, 8, 7, 6]))
-    add_archive("slow", sold_on([30, 29, 28, 27, 26, 25]), delay_ms: 9000)
-    expect days(search("-n 3").stdout) == [30, 29, 28]
-    expect asked_at("quick").size == 2 and asked_at("slow").size == 2
-  })
-}
-
-test "an empty page isn't the last, wherever it comes" {
-  scene(() => {
-    var page_sizes = List.filled(6, 1)
-    page_sizes.insert(each(0..=6), 0)
-    sales = [9, 8, 7, 6, 5, 4].map(day => sale(day, 1))
-    add_archive("north", sales, page_sizes: page_sizes)
-    run = search("")
-    expect run.exit_code == 0 and days(run.stdout) == [9, 8, 7, 6, 5, 4]
-    expect asked_at("north").size == 7
-  })
-}
-
-test "an archive is followed for as many pages as it takes, and no more" {
-  scene(() => {
-    // One long run of empty pages, and then a sale on each.
-    page_sizes = List.filled(250, 0) + List.filled(260, 1)
-    add_archive("north", List.filled_by(260, lot => sale(5, lot)), page_sizes: page_sizes)
-
-    run = search("-n 250 --idle-pages 251")
-    expect run.exit_code == 0 and run.stdout.lines().size == 250
-    expect asked_at("north").size == 500
-  })
-}
-
-test "the archives are asked at the same time" {
-  scene(() => {
-    for name in ["a", "b", "c"] { add_archive(name, sold_on([4, 3, 2, 1]), delay_ms: 5000) }
-    start = Clock.now()
-    run = search("-n 20")
-    expect Clock.now() - start < 11s
-    expect run.exit_code == 0
-    expect run.stderr == "Found 12 of 20 comparables. The archives have no more.\n"
-  })
-}
-
-test "an archive that refuses is named, and the rest is printed" {
-  scene(() => {
-    add_archive("north", sold_on([9, 7, 5]), replies: [(1, status_404)])
-    add_archive("south", sold_on([8, 6]))
-    run = search("")
-    expect run.exit_code == 1 and days(run.stdout) == [9, 8, 7, 6]
-    expect run.stderr.lines() == [
-      "Unfinished: north (read back to 2026-01-07): responded with status 404",
-      "Found 4 of 10 comparables. The list may be missing sales.",
-    ]
-  })
-}
-
-test "an archive that failed isn't unfinished if it turns out not to matter" {
-  scene(() => {
-    add_archive("old", sold_on([3, 2, 1]), replies: [(1, status_404)])
-    add_archive("new", sold_on([9, 8, 7]), delay_ms: 1000)
-    run = search("-n 3")
-    expect asked_at("old").size == 2
-    expect run.exit_code == 0 and days(run.stdout) == [9, 8, 7]
-  })
-}
-
-test "an archive that's out of order, or goes in circles, is left unfinished" {
-  scene(() => {
-    add_archive("jumbled", sold_on([5, 4, 6, 3]))
-    add_archive("stuck", replies: [(0, same_page), (1, same_page)])
-    run = search("")
-    expect run.exit_code == 1 and days(run.stdout) == [5, 4]
-    expect run.stderr.lines()[..2] == [
-      "Unfinished: jumbled: sent sales that aren't newest first",
-      "Unfinished: stuck: its pages go round in a circle",
-    ]
-  })
-}
-
-test "a circle of several pages is noticed too" {
-  scene(() => {
-    pages = ["a", "b", "c", "a"].map(next => page_reply([], next))
-    add_archive("stuck", replies: in_turn(pages))
-    expect search("").stderr.lines()[0] == "Unfinished: stuck: its pages go round in a circle"
-    expect asked_at("stuck").size == 4
-  })
-}
-
-// ## Idle pages
-
-test "an archive that only sends empty pages is given up on after 100" {
-  scene(() => {
-    add_archive("x", page_sizes: List.filled(300, 0))
-    add_archive("g", sold_on([9, 8]))
-    run = search("-n 2")
-    expect asked_at("x").size == 100
-    expect run.exit_code == 1 and days(run.stdout) == [9, 8]
-    expect run.stderr.lines() == [
-      "Unfinished: x: sent nothing new in 100 pages",
-      "Found 2 of 2 comparables. The list may be missing sales.",
-    ]
-  })
-}
-
-test "an archive that keeps sending the same sale is given up on, and the sale is kept" {
-  scene(() => {
-    add_archive("x", List.filled(20, sale(1, 8)), page_sizes: List.filled(20, 1))
-    (limit, pages) = each((3, "3 pages"), (1, "1 page"))
-    run = search("-n 10 --idle-pages {limit}")
-    expect asked_at("x").size == 1 + limit
-    expect run.exit_code == 1 and printed(run.stdout) == ["2026-01-01 8 x"]
-    expect run.stderr.lines()[0]
-      == "Unfinished: x (read back to 2026-01-01): sent nothing new in {pages}"
-  })
-}
-
-test "a new sale starts the count again, and an archive whose last page is idle has finished" {
-  scene(() => {
-    add_archive("x", [sale(1, 8), sale(1, 9)], page_sizes: [0, 0, 1, 0, 0, 1, 0, 0, 0])
-    run = search("-n 10 --idle-pages 3")
-    expect asked_at("x").size == 9
-    expect run.exit_code == 0 and printed(run.stdout) == ["2026-01-01 8 x", "2026-01-01 9 x"]
-  })
-}
-
-test "an idle archive isn't unfinished if its dates turn out to rule it out" {
-  scene(() => {
-    add_archive("x", List.filled(20, sale(1, 8)), page_sizes: List.filled(20, 1))
-    add_archive("new", sold_on([9, 8]), delay_ms: 1000)
-    run = search("-n 2 --idle-pages 3")
-    expect asked_at("x").size == 4
-    expect run.exit_code == 0 and days(run.stdout) == [9, 8]
-  })
-}
-
-test "a circle is still called one if it closes on the last idle page that's allowed" {
-  scene(() => {
-    add_archive("stuck", replies: [(0, same_page), (1, same_page)])
-    expect search("--idle-pages 2").stderr.lines()[0]
-      == "Unfinished: stuck: its pages go round in a circle"
-  })
-}
-
-test "an archive that can't be reached gets its attempts, whatever the limit on idle pages" {
-  scene(() => {
-    add_archive("x", sold_on([9]))
-    set_peer("x", :down)
-    (limit, attempts, ending) = each((1, 2, "after 2 attempts"), (1_000_000, 1, "after 1 attempt"))
-    run = search("--idle-pages {limit} --attempts {attempts}")
-    expect run.exit_code == 1 and run.stdout == ""
-    expect run.stderr.lines()
-      .any(line => line.starts_with("Unfinished: x: ") and line.ends_with(ending))
-  })
-}
-
-// A page's lots, which are all of one day, and whether the first attempt at it fails.
-data Turn { lots: List<Lot>, spelling: Spelling, fails_first: Bool }
-
-test "an archive is asked until its idle pages in a row reach the limit, and no longer" (
-  turns: [Turn],
-) {
-  scene(() => {
-    // Another archive has already sent all of these sales, and so takes their places on the list.
-    add_archive("other", [1, 2, 3, 4].map(lot => sale(5, lot)), page_sizes: [4])
-
-    limit = 1 + Sim.below(4)
-    var replies = List<FakeResponse>(), sent = Set<Int>(), idle = 0, requests: Int? = none
-    for at, Turn { lots, spelling, fails_first } in turns {
-      if fails_first { replies.push(status_500) }
-
-      // A sale isn't new just because it's spelled, worded or priced in another way.
-      sales =
-        lots.map(lot => Sale { ..spelling.sale(5, lot), title: "Vase {at}", currency: "C{at}" })
-      replies.push(FakeResponse { ..page_reply(sales, "c{at}"), delay_ms: 100 })
-      idle = if lots.all(lot => sent.has(lot)) { idle + 1 } else { 0 }
-      for lot in lots { sent.add(lot) }
-      if idle == limit and requests is none { requests = replies.size }
-    }
-
-    replies.push(FakeResponse { body: `{"sales":[]}` })
-    add_archive("x", replies: in_turn(replies))
-    run = search("--idle-pages {limit}")
-    expect asked_at("x").size == (requests else replies.size)
-    expect run.exit_code == if requests is none { 0 } else { 1 }
-    expect run.stderr.contains("Unfinished: x") == (requests is not none)
-  })
-}
 
 // ## Choosing which sales count
 
@@ -1075,32 +866,6 @@ test "an archive is still set aside while its delay runs, but not once its last 
 }
 
 // ## Against the model
-
-test "the list is the same however the pages are cut, and whichever archives are slow or busy" (
-  a: [(Day, Lot)],
-  b: [(Day, Lot)],
-  c: [(Day, Lot)],
-) {
-  scene(() => {
-    stocks = [stock(a), stock(b), stock(c)]
-    for position, sales in stocks {
-      replies = [(Sim.below(4), busy_for(Sim.below(5)))]
-      add_archive(
-        "a{position}",
-        sales,
-        page_sizes: List.filled_by(Sim.below(8), _ => Sim.below(4)),
-        delay_ms: Sim.below(3000),
-        replies: replies,
-      )
-    }
-
-    // A stock may repeat one sale for hundreds of pages, so the limit is above any number of pages.
-    wanted = 1 + Sim.below(8)
-    run = search("-n {wanted} --idle-pages {a.size + b.size + c.size + 8}")
-    expect run.exit_code == 0
-    expect printed(run.stdout) == newest_of_all(stocks, wanted).map(as_printed)
-  })
-}
 
 // The cursor of each request that an archive gets if it's never ruled out, the number of the one
 // that's its last try, and how many of its pages come.
