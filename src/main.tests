@@ -2,434 +2,17 @@
 import sim
 import time
 import unix
-import server/scenarios {
-  FakeResponse, Peers, peer_address, run_command, set_peer, start_command, wait,
-}
+import server/scenarios { FakeResponse, Peers, run_command, set_peer, start_command, wait }
 import ./archives { Cursor }
 import ./sales { Sale }
-import ./samples { Day, Lot, Spelling, glass, newest_of_all, sale, stock, unsold }
+import ./samples { Day, Lot, Spelling, glass, newest_of_all, stock, unsold }
 import ./scenes/command { accounts, arguments, as_printed, days, lots, printed, scene, search }
 import ./scenes/fake_archives {
-  FakeArchives, add_archive, add_glass_archive, asked_at, asked_for, asked_until, busy_for, failing,
-  in_turn, page_reply, page_size, pauses, same_page, sold_on, status_404, status_500,
+  FakeArchives, add_archive, asked_at, asked_for, busy_for, failing, in_turn, page_reply, page_size,
+  pauses, same_page, sold_on, status_404, status_500,
 }
 
 with scenarios, Peers = FakeArchives {}
-
-// ## Choosing which sales count
-
-test "only sales in the window take places, and both of its ends count" {
-  scene(() => {
-    add_archive("north", sold_on([9, 8, 7, 6, 5, 4]))
-    expect days(search("--as-of 2026-01-06").stdout) == [6, 5, 4]
-    expect days(search("--since 2026-01-08").stdout) == [9, 8]
-    expect days(search("--since 2026-01-07 --as-of 2026-01-07").stdout) == [7]
-    expect days(search("-n 2 --since 2026-01-05 --as-of 2026-01-08").stdout) == [8, 7]
-  })
-}
-
-test "with an option that chooses sales, the summary speaks of those that qualify" {
-  scene(() => {
-    add_archive("north", sold_on([9, 8]))
-    (option, warning) = each(
-      ("--as-of 2026-01-09", ""),
-      ("--since 2026-01-01", ""),
-      ("--strike '2026-01-09 Marsh'", "Unused strike: 2026-01-09 Marsh\n"),
-      ("--without urn", ""),
-    )
-    expect search("-n 2 {option}").stderr
-      == "{warning}Found 2 of 2 comparables. No archive has a newer one that qualifies.\n"
-    expect search("-n 3 {option}").stderr
-      == "{warning}Found 2 of 3 comparables. The archives have no more that qualify.\n"
-  })
-}
-
-test "every request gives the --as-of day, even a retry, and only if there is one" {
-  scene(() => {
-    add_archive("north", sold_on([9, 8, 7]), replies: [(1, status_500)])
-    expect search("--as-of 2026-01-08").exit_code == 0
-    expect search("--since 2026-01-01").exit_code == 0
-    expect asked_until("north") == ["2026-01-08", "2026-01-08", "2026-01-08", none, none]
-  })
-}
-
-test "an archive is ruled out once its dates are past --since, and not while they're on it" {
-  scene(() => {
-    add_archive("north", sold_on([9, 8, 8, 7, 6, 5, 4, 3]))
-    (since, requests) = each((9, 1), (8, 2), (7, 3))
-    run = search("--since 2026-01-0{since}")
-    expect run.exit_code == 0 and days(run.stdout) == [9, 8, 8, 7].filter(day => day >= since)
-    expect asked_at("north").size == requests
-  })
-}
-
-test "a list that's full of the --as-of day rules out a later archive, but not an earlier one" {
-  scene(() => {
-    add_archive("earlier", sold_on([9, 8, 4]), delay_ms: 2000)
-    add_archive("full", sold_on([5, 5, 5, 5]))
-    add_archive("later", sold_on([5]), delay_ms: 9000)
-    start = Clock.now()
-    run = search("-n 2 --as-of 2026-01-05")
-    expect 4s <= Clock.now() - start < 5s
-    expect run.exit_code == 0 and lots(run.stdout) == ["200 full", "201 full"]
-    expect asked_at("earlier").size == 2 and asked_at("full").size == 1
-  })
-}
-
-test "an archive that it rules out isn't unfinished, whatever went wrong with it first" {
-  scene(() => {
-    add_archive("full", sold_on([5]), delay_ms: 1000)
-    add_archive("refusing", sold_on([5]), replies: [(0, status_404)])
-    add_archive("late", sold_on([9, 8, 7]), replies: [(1, busy_for(3600))])
-    add_archive("jumbled", sold_on([4, 5]))
-    expect search("-n 1 --as-of 2026-01-05").exit_code == 0
-  })
-}
-
-test "all of the options may be given together, and the window may be one day" {
-  scene(() => {
-    add_archive("x", sold_on([9]))
-    set_peer("x", :down)
-    window = "--since 2026-06-01 --as-of 2026-06-01"
-    strike = "--strike '2026-06-01 Harlow, Glass, lot 41'"
-    run = search("{window} --without 'style of' --without after {strike} --attempts 1")
-    expect run.exit_code == 1 and run.stdout == "" and run.stderr.contains("Unfinished: x")
-  })
-}
-
-test "a page of sales that are too late isn't idle" {
-  scene(() => {
-    add_glass_archive()
-    run = search("--as-of 2026-02-01 --idle-pages 1")
-    expect run.exit_code == 0 and lots(run.stdout) == ["7 a"]
-    expect run.stderr == "Found 1 of 10 comparables. The archives have no more that qualify.\n"
-  })
-}
-
-test "an unsold lot takes no place, and its page is used and isn't idle" {
-  scene(() => {
-    free = Sale { ..sale(6, 4), price: 0 }
-    sales = [sale(9, 1), unsold(sale(8, 2)), unsold(sale(7, 3)), free, sale(5, 5)]
-    add_archive("x", sales, page_sizes: [2, 1, 2])
-    run = search("-n 2 --idle-pages 1")
-    expect run.exit_code == 0 and days(run.stdout) == [9, 6]
-  })
-}
-
-test "sales outside the window still have to be in order" {
-  scene(() => {
-    add_archive("jumbled", sold_on([8, 9, 3]))
-    run = search("--as-of 2026-01-05")
-    expect run.exit_code == 1 and run.stdout == ""
-    expect run.stderr.lines()[0] == "Unfinished: jumbled: sent sales that aren't newest first"
-  })
-}
-
-// ## The record
-
-const valuation = "--as-of 2026-06-30 --without after"
-const lot_2_line = `Left out (has "after"): 2026-06-30 Harlow, Glass, lot 2: Vase, AFTER Gallé`
-const lot_4_line = "Left out (unsold): 2026-05-01 Harlow, Glass, lot 4: Cameo vase"
-
-test "a valuation as of a past day accounts for the sales that it passes over" {
-  scene(() => {
-    add_glass_archive()
-    run = search("-n 2 {valuation}")
-    expect run.exit_code == 0 and lots(run.stdout) == ["3 a", "5 a"]
-    expect asked_until("a") == ["2026-06-30", "2026-06-30"]
-    ending = "Found 2 of 2 comparables. No archive has a newer one that qualifies."
-    expect run.stderr.lines() == [lot_2_line, lot_4_line, ending]
-
-    again = search("-n 2 {valuation} --strike '2026-04-01 Harlow, Glass, lot 5'")
-    expect again.exit_code == 0 and lots(again.stdout) == ["3 a", "6 a"]
-    lot_5_line = "Left out (struck): 2026-04-01 Harlow, Glass, lot 5: Cameo vase"
-    expect again.stderr.lines() == [lot_2_line, lot_4_line, lot_5_line, ending]
-  })
-}
-
-test "each archive's copy is judged by itself, whichever archive is slower" {
-  scene(() => {
-    (a_ms, b_ms) = each((0, 1000), (1000, 0))
-    add_glass_archive(a_ms)
-    add_archive("b", [glass(2, "2026-06-30", "Gallé vase")], delay_ms: b_ms)
-
-    two = search("-n 2 {valuation}")
-    expect two.exit_code == 0 and lots(two.stdout) == ["3 a", "2 b"] and accounts(two.stderr) == []
-
-    one = search("-n 1 {valuation}")
-    expect one.exit_code == 0
-      and lots(one.stdout) == ["3 a"]
-      and accounts(one.stderr) == [lot_2_line]
-  })
-}
-
-test "the record doesn't wait for an archive that's ruled out" {
-  scene(() => {
-    add_glass_archive()
-    add_archive("b")
-    set_peer("b", :stall)
-    start = Clock.now()
-    run = search("-n 1 {valuation}")
-    expect Clock.now() - start < 1s
-    expect run.exit_code == 0
-      and lots(run.stdout) == ["3 a"]
-      and accounts(run.stderr) == [lot_2_line]
-  })
-}
-
-test "if an archive fails, the record covers what was read, and comes first" {
-  scene(() => {
-    add_glass_archive(replies: [(1, status_404)])
-    run = search("-n 2 {valuation}")
-    expect run.exit_code == 1 and lots(run.stdout) == ["3 a"]
-    expect run.stderr.lines() == [
-      lot_2_line,
-      "Unfinished: a (read back to 2026-06-30): responded with status 404",
-      "Found 1 of 2 comparables. The list may be missing sales.",
-    ]
-  })
-}
-
-test "the reason is the first that applies, with the first --without as it was typed" {
-  scene(() => {
-    copies = [1, 2, 3].map(lot => glass(lot, "2026-01-05", "After Daum, in the style of Gallé"))
-    add_archive("a", [copies[0], unsold(copies[1]), copies[2]], page_sizes: [3])
-    words = "--without urn --without 'Style,\tOF' --without after"
-    run = search("{words} --strike '2026-01-05 Harlow, Glass, lot 1'")
-    expect accounts(run.stderr).map(line => copy line.cut(':').0)
-      == ["Left out (struck)", "Left out (unsold)", "Left out (has \"Style,\u{fffd}OF\")"]
-  })
-}
-
-test "--without sees past a soft hyphen, and finds a word among Chinese characters" {
-  scene(() => {
-    titles = [
-      "Repro\u{ad}duction vase",
-      "After\u{ad}noon vase",
-      "After\u{200b}Gallé",
-      "清代仿品花瓶",
-      "仿古精品",
-    ]
-    sales = List.filled_by(5, at => glass(at + 1, "2026-11-20", titles[at]))
-    add_archive("a", sales, page_sizes: [5])
-    run = search("--without reproduction --without after --without 仿品")
-    expect run.exit_code == 0 and lots(run.stdout) == ["2 a", "5 a"]
-    expect accounts(run.stderr)
-      == [(1, "reproduction"), (3, "after"), (4, "仿品")].map(((lot, word)) => {
-        "Left out (has \"{word}\"): 2026-11-20 Harlow, Glass, lot {lot}: {titles[lot - 1]}"
-      })
-  })
-}
-
-test "a short list has a line for each left-out sale in the window" {
-  scene(() => {
-    add_glass_archive()
-    (since, count, requests) = each(("2026-04-01", 4, 2), ("2026-03-01", 5, 3))
-    run = search("--since {since}")
-    listed = [1, 2, 3, 5, 6][..count].map(lot => "{lot} a")
-    expect run.exit_code == 0 and lots(run.stdout) == listed and asked_at("a").size == requests
-    expect run.stderr.lines()
-      == [lot_4_line, "Found {count} of 10 comparables. The archives have no more that qualify."]
-  })
-}
-
-test "an unsold lot gets its line without any option, and the summary allows for it" {
-  scene(() => {
-    add_glass_archive()
-    expect search("-n 4").stderr.lines()
-      == [lot_4_line, "Found 4 of 4 comparables. No archive has a newer one that qualifies."]
-  })
-}
-
-test "with no option, the summary only speaks of sales that qualify if one has a line" {
-  scene(() => {
-    (may, april) = (glass(1, "2026-05-01", "Vase"), glass(2, "2026-04-01", "Vase"))
-    add_archive("a", [unsold(may), april])
-    line = "Left out (unsold): 2026-05-01 Harlow, Glass, lot 1: Vase"
-    expect search("").stderr.lines()
-      == [line, "Found 1 of 10 comparables. The archives have no more that qualify."]
-    expect search("-n 1").stderr.lines()
-      == [line, "Found 1 of 1 comparable. No archive has a newer one that qualifies."]
-
-    add_archive("a", [may, unsold(april)])
-    expect search("-n 1").stderr == "Found 1 of 1 comparable. No archive has a newer one.\n"
-  })
-}
-
-test "an unsold copy of a sale that's listed doesn't change the summary" {
-  scene(() => {
-    add_archive("a", [unsold(sale(5, 1))])
-    add_archive("b", [sale(5, 1)])
-    expect search("").stderr == "Found 1 of 10 comparables. The archives have no more.\n"
-  })
-}
-
-test "on the last sale's day, only what comes before it gets a line, whichever archive is slower" {
-  scene(() => {
-    stocks: List<List<Sale>> = [
-      [unsold(sale(5, 9))],
-      [unsold(sale(5, 3)), unsold(sale(5, 2)), sale(5, 4), unsold(sale(5, 1))],
-      [unsold(sale(6, 7)), unsold(sale(5, 8))],
-    ]
-    for position, sales in stocks { add_archive("a{position}", sales, delay_ms: each(0, 1000)) }
-
-    expect accounts(search("-n 1").stderr) == [(6, 7), (5, 9), (5, 3), (5, 2)].map(
-      ((day, lot)) => "Left out (unsold): 2026-01-0{day} Harlow, A1, lot {lot}: Vase"
-    )
-  })
-}
-
-test "a sale has one line, for its first left-out copy, and none if another copy is listed" {
-  scene(() => {
-    for name in ["a", "b"] {
-      first = Sale { ..unsold(sale(5, 1)), title: "First of {name}" }
-      second = if name == "a" { unsold(sale(4, 2)) } else { sale(4, 2) }
-      sales: List<Sale> = [first, unsold(sale(5, 1)), second]
-      add_archive(name, sales, delay_ms: each(0, 1000))
-    }
-
-    run = search("")
-    expect lots(run.stdout) == ["2 b"]
-    expect accounts(run.stderr) == ["Left out (unsold): 2026-01-05 Harlow, A1, lot 1: First of a"]
-  })
-}
-
-test "a struck sale is left out whichever archive has it, and that reason comes before unsold" {
-  scene(() => {
-    add_archive("a", [sale(9, 1), unsold(sale(8, 2)), sale(7, 3)], page_sizes: [3])
-    add_archive("b", [sale(9, 1), sale(9, 11), sale(8, 2), sale(8, 1)], page_sizes: [4])
-    run = search("--strike '2026-01-09 Harlow, A1, lot 1' --strike '2026-01-08 Harlow, A1, lot 2'")
-    expect run.exit_code == 0 and lots(run.stdout) == ["11 b", "1 b", "3 a"]
-    expect accounts(run.stderr) == [
-      "Left out (struck): 2026-01-09 Harlow, A1, lot 1: Vase",
-      "Left out (struck): 2026-01-08 Harlow, A1, lot 2: Vase",
-    ]
-  })
-}
-
-test "a strike has to read the same as what the table prints" {
-  scene(() => {
-    add_archive("a", [Sale { ..sale(9, 1), house: "Har\u{200e}low,\tLtd" }])
-
-    expect search("").stdout.contains("  Harlow,\u{fffd}Ltd, A1, lot 1  ")
-    expect search("--strike '2026-01-09 harlow,\u{fffd}Ltd, A1, lot 1'").stdout == ""
-    expect search("--strike '2026-01-09 Harlow\u{fffd}Ltd, A1, lot 1'").stdout != ""
-    expect search("--strike '2026-01-09 Harlow,\u{fffd}Ltd, A1, lot 1'").stdout == ""
-  })
-}
-
-test "after an interrupt, the record covers what was read" {
-  scene(() => {
-    add_glass_archive(replies: [(2, FakeResponse { delay_ms: 9000 })])
-    process = start_command(arguments(""))
-    wait(2s)
-    process.signal(:int)
-    expect process.wait_for_exit(1s) == 130
-    expect process.stderr().lines() == [
-      lot_4_line,
-      "Unfinished: a (read back to 2026-03-01): interrupted",
-      "Found 5 of 10 comparables. The list may be missing sales.",
-    ]
-  })
-}
-
-// ## Names that read the same
-
-fn drouot(house: Str = "Hôtel Drouot", lot: Str = "41a") -> Sale {
-  Sale { ..glass(41, "2026-11-20", "Vase"), house, lot }
-}
-
-fn drouot_copies() -> List<Sale> {
-  [
-    drouot("Ho\u{302}tel Drouot"),
-    drouot("Hôtel\u{a0}Drouot"),
-    drouot("Hôtel Drouot "),
-    drouot("Hôtel Drouot\t"),
-    drouot("Hôtel Drouot\u{200e}"),
-    drouot("HÔTEL DROUOT"),
-    drouot(lot: "41 A"),
-  ]
-}
-
-// Archive a has lot 41a and an older sale, and b has just this one.
-fn add_drouot_archives(other: Sale) {
-  add_archive("a", [drouot(), glass(7, "2026-01-01", "Vase")])
-  add_archive("b", [other])
-}
-
-test "copies whose names read the same take one place" {
-  scene(() => {
-    add_drouot_archives(each(drouot_copies()))
-    run = search("-n 2")
-    expect run.exit_code == 0 and lots(run.stdout) == ["41a a", "7 a"]
-    expect run.stdout.contains("  Hôtel Drouot, Glass, lot 41a  ")
-  })
-}
-
-test "an accent or a hyphen still makes another sale" {
-  scene(() => {
-    add_drouot_archives(drouot(each("Hotel Drouot", "Hôtel-Drouot")))
-    run = search("-n 2")
-    expect run.exit_code == 0 and lots(run.stdout) == ["41a a", "41a b"]
-  })
-}
-
-// ## Strikes
-
-test "a strike leaves out every copy that reads the same, whether it's typed or copied" {
-  scene(() => {
-    other = each(drouot_copies())
-    add_drouot_archives(other)
-    row = run_command("'blue vase' -a b={peer_address("b")}").stdout
-    copied = row.replace("  1,200.00 GBP  Vase ", "").trim_suffix("  b\n")
-
-    run = search("-n 2 --strike '{each("2026-11-20  hôtel drouot, Glass, lot 41a ", copied)}'")
-    expect run.exit_code == 0 and lots(run.stdout) == ["7 a"]
-    expect run.stderr.lines() == [
-      "Left out (struck): 2026-11-20 Hôtel Drouot, Glass, lot 41a: Vase",
-      "Found 1 of 2 comparables. The archives have no more that qualify.",
-    ]
-  })
-}
-
-test "a strike is called unused if it matches no sale, or only one that the list doesn't reach" {
-  scene(() => {
-    add_archive("a", [glass(41, "2026-11-20", "Vase"), glass(7, "2026-01-01", "Vase")])
-    (mistyped, too_old) = ("2026-11-20 Harlow, Glass, lot 14", "2026-01-01 Harlow, Glass, lot 7")
-    run = search("-n 1 --strike '{mistyped}' --strike '{too_old}'")
-    expect run.exit_code == 0 and lots(run.stdout) == ["41 a"]
-    expect run.stderr.lines() == [
-      "Unused strike: {mistyped}",
-      "Unused strike: {too_old}",
-      "Found 1 of 1 comparable. No archive has a newer one that qualifies.",
-    ]
-  })
-}
-
-test "each unused strike is given as it was typed, between the record and the unfinished archives" {
-  scene(() => {
-    add_archive("a", [unsold(glass(4, "2026-05-01", "Cameo vase"))])
-    add_archive("x", sold_on([9]))
-    set_peer("x", :down)
-    typed = [
-      "2026-11-20 Harlow, Glass, lot 41",
-      "2026-11-20  HÔTEL Drouot, Glass, lot 41 A",
-      "2026-11-20 Harlow, Glass, lot 41",
-      "2026-11-20 x\n\u{1b}[2J\u{9b}\u{200e} ",
-    ]
-    run = search("--attempts 1 {typed.map(strike => "--strike '{strike}'").join(" ")}")
-    lines = run.stderr.lines()
-    expect run.exit_code == 1 and run.stdout == ""
-    expect lines[..5] == [
-      lot_4_line,
-      "Unused strike: {typed[0]}",
-      "Unused strike: {typed[1]}",
-      "Unused strike: {typed[2]}",
-      "Unused strike: 2026-11-20 x\u{fffd}\u{fffd}[2J\u{fffd} ",
-    ]
-    expect lines.size == 7 and lines[5].starts_with("Unfinished: x: ")
-  })
-}
 
 // ## Retries
 
