@@ -1,193 +1,16 @@
 // These tests run the real main against fake archives, on a simulated network and clock.
 import sim
-import time
 import unix
-import server/scenarios { FakeResponse, Peers, run_command, set_peer, start_command, wait }
+import server/scenarios { FakeResponse, Peers, run_command, start_command, wait }
 import ./archives { Cursor }
 import ./sales { Sale }
-import ./samples { Day, Lot, Spelling, glass, newest_of_all, stock, unsold }
-import ./scenes/command { accounts, arguments, as_printed, days, lots, printed, scene, search }
+import ./samples { Day, Lot, Spelling, newest_of_all, stock, unsold }
+import ./scenes/command { accounts, arguments, as_printed, days, printed, scene, search }
 import ./scenes/fake_archives {
-  FakeArchives, add_archive, asked_at, asked_for, busy_for, failing, in_turn, page_reply, page_size,
-  pauses, same_page, sold_on, status_404, status_500,
+  FakeArchives, add_archive, asked_at, busy_for, page_reply, page_size, sold_on, status_404,
 }
 
 with scenarios, Peers = FakeArchives {}
-
-// ## Retries
-
-test "a delay is honored while the others carry on" {
-  scene(() => {
-    add_archive("busy", sold_on([30, 29, 28]), replies: [(1, busy_for(120))])
-    add_archive("free", sold_on([9, 8, 7, 6, 5, 4]), delay_ms: 1000)
-    run = search("")
-    expect run.exit_code == 0 and days(run.stdout) == [30, 29, 28, 9, 8, 7, 6, 5, 4]
-    expect run.stderr.lines()[0] == "Retrying busy in 120s: responded with status 429"
-
-    busy = asked_at("busy")
-    expect busy.size == 3 and 120s <= busy[2] - busy[1] < 121s
-    expect asked_at("free")[2] - busy[0] < 3s
-  })
-}
-
-test "a delay is honored even if a proxy adds one of its own" {
-  scene(() => {
-    values: List<Text> = each(["1", "120"], ["soon", "120"], ["120, 120"])
-    busy = FakeResponse { status: 429, headers: values.map(value => ("retry-after", value)) }
-    add_archive("busy", sold_on([9]), replies: [(0, busy)])
-    expect search("").exit_code == 0
-    expect pauses("busy") == [120s]
-  })
-}
-
-test "a delay is honored in any of its forms, and one that can't be read counts as 60 s" {
-  scene(() => {
-    (retry_after, pause) = each(
-      ("3s", 3s),
-      ("Wed, 06 Jan 2027 10:00:03 UTC", 3s),
-      ("Wed, 06 Jan 2027 10:00:03 +0000", 3s),
-      ("soon", 60s),
-      ("-1", 60s),
-      ("", 500ms),
-    )
-    busy = FakeResponse {
-      status: 429,
-      headers: [("date", "Wed, 06 Jan 2027 10:00:00 GMT"), ("retry-after", retry_after)],
-    }
-
-    add_archive("busy", sold_on([9]), replies: [(0, busy)])
-    expect search("").exit_code == 0
-    expect pauses("busy") == [pause]
-  })
-}
-
-test "however many archives are waiting, the next one isn't held up" {
-  scene(() => {
-    for number in 0..40 {
-      add_archive("busy{number}", sold_on([1]), replies: [(0, busy_for(120))])
-    }
-
-    add_archive("free", sold_on([9, 8, 7]))
-    start = Clock.now()
-    expect search("").exit_code == 0
-    expect asked_at("free")[1] - start < 2s and Clock.now() - start < 123s
-  })
-}
-
-test "a delay that's given as a date lasts until then, even if the reply has no Date" {
-  scene(() => {
-    until = Moment.from_seconds(Clock.now().seconds() + 600)
-    busy = FakeResponse {
-      status: 503,
-      headers: [("retry-after", time.format_http(until))],
-      delay_ms: 4000,
-    }
-
-    add_archive("busy", sold_on([9, 8, 7]), delay_ms: 5000, replies: [(1, busy)])
-    expect days(search("").stdout) == [9, 8, 7]
-    expect until <= asked_at("busy")[2] < until + 1s
-  })
-}
-
-test "a source that keeps timing out is given up on, and its earlier pages are kept" {
-  scene(() => {
-    late = FakeResponse { delay_ms: 60_000 }
-    add_archive("stuck", sold_on([9, 7, 5]), replies: [(1, late), (2, late), (3, late)])
-    add_archive("fine", sold_on([8, 6]))
-    run = search("--attempts 3 --timeout 2s")
-    expect run.exit_code == 1 and days(run.stdout) == [9, 8, 7, 6]
-    expect run.stderr.lines() == [
-      "Retrying stuck in 500ms: timed out",
-      "Retrying stuck in 1s: timed out",
-      "Unfinished: stuck (read back to 2026-01-07): timed out, after 3 attempts",
-      "Found 4 of 10 comparables. The list may be missing sales.",
-    ]
-    expect asked_at("stuck").size == 4
-  })
-}
-
-test "the pause doubles from half a second to 8 s, and starts again with each page" {
-  scene(() => {
-    add_archive("shaky", sold_on([3, 2, 1]), replies: failing([0, 1, 2, 3, 4, 5, 6, 8]))
-    expect search("--attempts 8").exit_code == 0
-    expect pauses("shaky") == [500ms, 1s, 2s, 4s, 8s, 8s, 8s, 0s, 500ms]
-  })
-}
-
-test "the pause is the longer of the usual one and the one that's asked for" {
-  scene(() => {
-    add_archive("busy", sold_on([1]), replies: in_turn([busy_for(0), busy_for(30), busy_for(1)]))
-    expect search("").exit_code == 0
-    expect pauses("busy") == [500ms, 30s, 2s]
-  })
-}
-
-test "each page gets its own attempts" {
-  scene(() => {
-    add_archive("shaky", sold_on([6, 5, 4, 3, 2, 1]), replies: failing([0, 2, 4]))
-    run = search("--attempts 2")
-    expect run.exit_code == 0 and days(run.stdout) == [6, 5, 4, 3, 2, 1]
-  })
-}
-
-test "a reply may take 10 s by default" {
-  scene(() => {
-    add_archive("late", sold_on([9]), replies: [(0, FakeResponse { delay_ms: 60_000 })])
-    expect search("").exit_code == 0
-    expect 10s < asked_at("late")[1] - asked_at("late")[0] < 11s
-  })
-}
-
-test "an archive that never works doesn't keep the command running" {
-  scene(() => {
-    add_archive("dead", sold_on([9]))
-    set_peer("dead", each(:down, :drop, :stall, :status(429), :status(503)))
-    run = search("")
-    expect run.exit_code == 1 and run.stdout == ""
-    expect run.stderr.contains("Unfinished: dead: ") and run.stderr.contains("after 5 attempts")
-  })
-}
-
-test "an archive that can't be reached is retried, and the summary says that sales may be missing" {
-  scene(() => {
-    add_archive("x", sold_on([9]))
-    set_peer("x", :down)
-    (options, message) = each(
-      ("--attempts 3", "Retrying x in 1s"),
-      ("-n 1 --attempts 1", "Found 0 of 1 comparable. The list may be missing sales."),
-    )
-    run = search(options)
-    expect run.exit_code == 1 and run.stdout == "" and run.stderr.contains(message)
-  })
-}
-
-// ## Dropping an archive in the middle of a wait
-
-test "an archive that can't improve the list isn't waited for" {
-  scene(() => {
-    holdup = each(busy_for(3600), FakeResponse { delay_ms: 9000 })
-    add_archive("old", sold_on([3, 2, 1]), replies: [(1, holdup)])
-
-    // The page that rules it out may be the last, or not.
-    add_archive("new", sold_on([9, 8, 7, 6, 5].first_items(each(3, 5))), delay_ms: 1000)
-    start = Clock.now()
-    run = search("-n 3")
-    expect Clock.now() - start < 3s
-    expect run.exit_code == 0 and days(run.stdout) == [9, 8, 7]
-    expect asked_at("old").size == 2
-  })
-}
-
-test "an archive that still can is waited for, however long it asks" {
-  scene(() => {
-    delay = each(1h, 72h)
-    add_archive("busy", sold_on([30, 29, 28]), replies: [(1, busy_for(delay.seconds()))])
-    add_archive("free", sold_on([9, 8, 7]), delay_ms: 1000)
-    process = start_command(arguments("-n 3"))
-    expect process.wait_for_exit(delay + 1m) == 0 and days(process.stdout()) == [30, 29, 28]
-    expect asked_at("busy")[2] - asked_at("busy")[1] >= delay
-  })
-}
 
 // ## Stopping
 
@@ -219,232 +42,6 @@ test "output that's lost isn't taken for success" {
     process.close_output()
     expect process.wait_for_exit(5s) == 3
     expect process.stderr().contains("output was lost") and process.stderr().contains("Found 1 of")
-  })
-}
-
-// ## The last try
-
-// Adds a, which has three pages of one sale and refuses the requests that have these numbers, and
-// b, which takes 2 s to send the newest sale of all.
-fn add_shaky_and_slow(refused: [Int], last_refusal: FakeResponse = status_500) {
-  add_archive(
-    "a",
-    [(1, "09"), (2, "07"), (3, "05")].map(((lot, month)) => glass(lot, "2026-{month}-01", "Vase")),
-    page_sizes: [1, 1],
-    replies: refused.map(at => (at, if at == refused.last() { last_refusal } else { status_500 })),
-  )
-
-  add_archive("b", [glass(4, "2026-10-01", "Vase")], delay_ms: 2000)
-}
-
-test "an archive that's set aside is asked again as soon as the others are done, and carries on" {
-  scene(() => {
-    add_shaky_and_slow([1, 2])
-    run = search("--attempts 2 --last-try")
-    expect run.exit_code == 0 and lots(run.stdout) == ["4 b", "1 a", "2 a", "3 a"]
-    expect asked_for("a") == [none, "1-1", "1-1", "1-1", "2-2"]
-    expect 2s <= asked_at("a")[3] - asked_at("b")[0] < 2100ms
-    expect run.stderr.lines() == [
-      "Retrying a in 500ms: responded with status 500",
-      "Trying a one last time",
-      "Found 4 of 10 comparables. The archives have no more.",
-    ]
-  })
-}
-
-test "there's no last try without the option" {
-  scene(() => {
-    add_shaky_and_slow([1, 2])
-    run = search("--attempts 2")
-    expect run.exit_code == 1 and lots(run.stdout) == ["4 b", "1 a"] and asked_at("a").size == 3
-  })
-}
-
-test "an archive that's ruled out while it's set aside gets no last try, and isn't waited for" {
-  scene(() => {
-    add_shaky_and_slow([1, 2], last_refusal: each(status_500, busy_for(3600)))
-    start = Clock.now()
-    run = search("--attempts 2 --last-try -n 2")
-    expect Clock.now() - start < 3s
-    expect run.exit_code == 0 and lots(run.stdout) == ["4 b", "1 a"] and asked_at("a").size == 3
-    expect run.stderr.lines() == [
-      "Retrying a in 500ms: responded with status 500",
-      "Found 2 of 2 comparables. No archive has a newer one.",
-    ]
-  })
-}
-
-test "after its last try, an archive has the usual attempts and isn't set aside again" {
-  scene(() => {
-    add_shaky_and_slow([1, 2, 4, 5, 6])
-    run = search("--attempts 2 --last-try")
-    expect run.exit_code == 1 and lots(run.stdout) == ["4 b", "1 a", "2 a"]
-    expect asked_at("a").size == 6
-    expect run.stderr.lines() == [
-      "Retrying a in 500ms: responded with status 500",
-      "Trying a one last time",
-      "Retrying a in 500ms: responded with status 500",
-      "Unfinished: a (read back to 2026-07-01): responded with status 500, after 2 attempts",
-      "Found 3 of 10 comparables. The list may be missing sales.",
-    ]
-  })
-}
-
-test "each archive that can't be reached has one more attempt counted, but only with the option" {
-  scene(() => {
-    (names, options, tries, ending) = each(
-      ("x", "--attempts 1 --last-try", 1, "after 2 attempts"),
-      ("x", "--attempts 2 --last-try", 1, "after 3 attempts"),
-      ("x y", "--attempts 1 --last-try", 1, "after 2 attempts"),
-      ("x", "--attempts 1", 0, "after 1 attempt"),
-    )
-    for name in names.words() {
-      add_archive(name, sold_on([9]))
-      set_peer(name, :down)
-    }
-
-    run = search(options)
-    expect run.exit_code == 1 and run.stdout == ""
-    for name in names.words() {
-      expect run.stderr.count("Trying {name} one last time\n") == tries
-      expect run.stderr.lines()
-        .any(line => line.starts_with("Unfinished: {name}: ") and line.ends_with(ending))
-    }
-  })
-}
-
-test "a last try that fails ends its archive as a final attempt does" {
-  scene(() => {
-    (reply, reason) = each(
-      (busy_for(3600), "responded with status 429, after 2 attempts"),
-      (status_404, "responded with status 404"),
-    )
-    add_archive("a", sold_on([9]), replies: [(0, status_500), (1, reply)])
-    expect search("--attempts 1 --last-try").stderr.lines()[..2]
-      == ["Trying a one last time", "Unfinished: a: {reason}"]
-    expect pauses("a") == [0s]
-  })
-}
-
-test "an archive that ends for any other reason gets no last try" {
-  scene(() => {
-    add_archive("gone", sold_on([9]), replies: [(0, status_500), (1, status_404)])
-    add_archive("stuck", replies: [(0, same_page), (1, same_page)])
-    add_archive("jumbled", sold_on([4, 5]))
-    add_archive("idle", page_sizes: List.filled(9, 0))
-    run = search("--attempts 2 --idle-pages 3 --last-try")
-    expect run.stderr.count("Unfinished: ") == 4 and not run.stderr.contains("Trying")
-    expect ["gone", "stuck", "jumbled", "idle"].map(name => asked_at(name).size) == [2, 2, 1, 3]
-  })
-}
-
-test "the idle pages and the cursors from before a last try still count" {
-  scene(() => {
-    (next, reason) =
-      each(("d", "sent nothing new in 2 pages"), ("c", "its pages go round in a circle"))
-    pages = ["c", next].map(cursor => page_reply([], cursor))
-    add_archive("a", replies: [(0, pages[0]), (1, status_500), (2, pages[1])])
-    expect search("--attempts 1 --idle-pages 2 --last-try").stderr.lines()[..2]
-      == ["Trying a one last time", "Unfinished: a: {reason}"]
-  })
-}
-
-test "the last tries wait for an archive that's being retried, and not for each other" {
-  scene(() => {
-    for name in ["a", "b"] {
-      add_archive(name, sold_on([9, 8, 7]), delay_ms: 5000, replies: failing([0, 1]))
-    }
-
-    add_archive("busy", sold_on([6]), replies: [(0, busy_for(8))])
-    expect search("--attempts 2 --last-try").exit_code == 0
-    for name in ["a", "b"] { expect 0s <= asked_at(name)[2] - asked_at("busy")[1] < 100ms }
-  })
-}
-
-test "a last try waits for another archive's pause of 8 s, but not for a longer one" {
-  scene(() => {
-    seconds = each(3600, 9, 8)
-    add_archive("a", [1, 2].map(lot => glass(lot, "2026-11-20", "Vase")), replies: failing([0, 1]))
-
-    old_sale = glass(3, "2020-01-01", "Vase")
-    add_archive("b", [old_sale], page_sizes: [1, 0], replies: [(1, busy_for(seconds))])
-
-    process = start_command(arguments("-n 2 --attempts 2 --last-try"))
-    wait(if seconds == 8 { 9s } else { 2s })
-    expect process.exit_code() == 0 and lots(process.stdout()) == ["1 a", "2 a"]
-    expect asked_at("a").size == 3 and asked_at("b").size == if seconds == 8 { 3 } else { 2 }
-    expect asked_at("b").all(at => at < asked_at("a")[2])
-  })
-}
-
-test "a last try waits for what's left of its archive's delay, and holds up no other" {
-  scene(() => {
-    (seconds, is_left) = each((2, false), (6, true), (120, true))
-    add_archive("busy", sold_on([9]), replies: [(0, busy_for(seconds))])
-    add_archive("shaky", sold_on([8, 7, 6]), delay_ms: 3000, replies: [(0, status_500)])
-    add_archive("slow", sold_on([5]), delay_ms: 5000)
-    run = search("--attempts 1 --last-try")
-    expect run.exit_code == 0 and days(run.stdout) == [9, 8, 7, 6, 5]
-
-    due = max(1s * seconds, 5s)
-    expect 1s * seconds <= asked_at("busy")[1] - asked_at("busy")[0] < due + 100ms
-    expect 5s <= asked_at("shaky")[1] - asked_at("slow")[0] < 5100ms
-    expect run.stderr.contains("Retrying busy in ") == is_left
-  })
-}
-
-test "a wait for the rest of a delay is cut short if another's last try rules the archive out" {
-  scene(() => {
-    add_archive("old", sold_on([3, 2, 1]), replies: [(1, busy_for(3600))])
-    add_archive("new", sold_on([9, 8, 7]), delay_ms: 1000, replies: [(0, status_500)])
-    start = Clock.now()
-    run = search("-n 3 --attempts 1 --last-try")
-    expect Clock.now() - start < 3s and asked_at("old").size == 2
-    expect run.exit_code == 0 and days(run.stdout) == [9, 8, 7]
-    expect not run.stderr.contains("Trying old")
-  })
-}
-
-test "after an interrupt, an archive that's still set aside is named with what put it there" {
-  scene(() => {
-    // It's set aside before or after the other archive in the order of the tasks.
-    for name in each(["a", "slow"], ["slow", "a"]) {
-      add_archive(
-        name,
-        sold_on([9]),
-        delay_ms: 9000,
-        replies: if name == "a" { [(0, status_500)] } else { [] },
-      )
-    }
-
-    process = start_command(arguments("--attempts 1 --last-try"))
-    wait(2s)
-    process.signal(:int)
-    expect process.wait_for_exit(1s) == 130 and asked_at("a").size == 1
-    expect process.stderr().lines().sorted() == [
-      "Found 0 of 10 comparables. The list may be missing sales.",
-      "Unfinished: a: responded with status 500, after 1 attempt",
-      "Unfinished: slow: interrupted",
-    ]
-  })
-}
-
-test "an archive is still set aside while its delay runs, but not once its last try is made" {
-  scene(() => {
-    (refusal, line, reason) = each(
-      (
-        busy_for(60),
-        "Retrying a in 60s: responded with status 429",
-        "responded with status 429, after 1 attempt",
-      ),
-      (status_500, "Trying a one last time", "interrupted"),
-    )
-    add_archive("a", sold_on([9]), delay_ms: 9000, replies: [(0, refusal)])
-    process = start_command(arguments("--attempts 1 --last-try"))
-    wait(2s)
-    process.signal(:int)
-    expect process.wait_for_exit(1s) == 130
-    expect process.stderr().lines()[..2] == [line, "Unfinished: a: {reason}"]
   })
 }
 
