@@ -1,10 +1,10 @@
 // Pages through all the archives at once, with a task for each.
 import backoff
 import io
-import printf
 import tasks
 import ./archives { Archive, Cursor, Page }
 import ./criteria { Criteria }
+import ./printable
 import ./sales { Sale, SaleId }
 import ./search { Search }
 import ./shortlist { Count, is_one_lot }
@@ -293,9 +293,7 @@ fn fetch_page(
   }
 
   // What an archive said can't add a line, or reach the terminal's controls.
-  claim before io.print_error(line) {
-    every byte in line.bytes { byte >= ' ' and byte != 127 }
-  }
+  claim before io.print_error(line) { printable.has_no_ascii_control(line) }
 
   var attempts = 0
   while Findings.could_improve(position) {
@@ -385,7 +383,7 @@ fn tell_of_retry(archive: Archive, pause: Duration, reason: Str) {
   tell("Retrying {archive.name} in {pause}: {reason}")
 }
 
-fn tell(line: Str) { io.print_error(printf.replace_control_chars(line)) }
+fn tell(line: Str) { io.print_error(printable.replace_marks_and_controls(line)) }
 
 // Returns false if the task was canceled first.
 fn wait_out(pause: Duration) -> Bool { tasks.sleep(pause) is :woke }

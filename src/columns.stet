@@ -1,6 +1,6 @@
 // Lines up text in columns. It differs from `unicode.format_table` only for very wide cells.
-import printf
 import unicode { Align }
+import ./printable
 
 // In terminal columns. A wider cell doesn't count toward the width of its column.
 const max_column_width = 80
@@ -12,7 +12,7 @@ pub fn format(take rows: List<List<Text>>, alignments: [Align]) -> Text {
   var widths = List.filled(alignments.size, 0)
   for edit row in rows {
     for column, edit cell in row {
-      make_printable(edit cell)
+      printable.drop_marks_and_replace_controls(edit cell)
       width = unicode.display_width(cell)
       if width <= max_column_width { widths[column] = max(widths[column], width) }
     }
@@ -40,15 +40,4 @@ fn add_line(edit lines: Text, row: [Text], widths: [Int], alignments: [Align]) {
   }
 
   lines.push('\n')
-}
-
-// Keeps a cell from adding a line or reaching the terminal's controls. The invisible marks that are
-// common in Hebrew and Arabic are left out, and any other unsafe character becomes U+FFFD.
-pub fn make_printable(edit cell: Text) {
-  claim every byte in cell.bytes { byte >= ' ' and byte != 127 }
-
-  if not cell.chars.any(c => c.is_unsafe_to_print()) { return }
-
-  unmarked = cell.replace("\u{200e}", "").replace("\u{200f}", "").replace("\u{61c}", "")
-  cell = printf.replace_control_chars(unmarked)
 }

@@ -1,4 +1,4 @@
-import ./columns
+import ./printable
 
 fn read_the_same(a: Str, b: Str) -> Bool { Reading.of(a) == Reading.of(b) }
 
@@ -27,7 +27,7 @@ test "a name reads the same as its cell in the table, whatever character it has"
     c = Char.of(u32(code)) else panic("not a character")
     name = "o{c}\u{302}t"
     var cell = copy name
-    columns.make_printable(edit cell)
+    printable.drop_marks_and_replace_controls(edit cell)
     expect read_the_same(name, cell)
   }
 }

@@ -1,8 +1,8 @@
 // What the appraiser reads. Text from an archive can't add a line or reach the terminal's controls.
-import printf
 import ./archives { Archive }
 import ./collector { Collection }
 import ./columns
+import ./printable
 import ./record { Omission }
 import ./search { Search }
 import ./strikes { Strike, Strikes }
@@ -71,7 +71,7 @@ table verdict(is_final: Bool, is_full: Bool, is_selective: Bool) -> Str {
 }
 
 fn left_out_line(omission: Omission) -> Text {
-  claim every byte in result.bytes { byte >= ' ' and byte != 127 }
+  claim printable.has_no_ascii_control(result)
 
   reason = match omission.reason {
     :struck => "struck"
@@ -81,7 +81,7 @@ fn left_out_line(omission: Omission) -> Text {
 
   sale = omission.listing.sale
   var line = "Left out ({reason}): {sale.date} {sale.lot_label()}: {sale.title}"
-  columns.make_printable(edit line)
+  printable.drop_marks_and_replace_controls(edit line)
   line
 }
 
@@ -108,15 +108,15 @@ fn unused_strike_lines(struck: Strikes, passed_over: [Omission]) -> List<Text> {
 }
 
 fn unused_strike_line(strike: Strike) -> Text {
-  claim every byte in result.bytes { byte >= ' ' and byte != 127 }
+  claim printable.has_no_ascii_control(result)
 
   var line = "Unused strike: {strike}"
-  columns.make_printable(edit line)
+  printable.drop_marks_and_replace_controls(edit line)
   line
 }
 
 fn unfinished_line(found: Collection, archive: Archive, position: Int) -> Text {
-  claim every byte in result.bytes { byte >= ' ' and byte != 127 }
+  claim printable.has_no_ascii_control(result)
 
   reason = match found.endings[position] {
     :gave_up(why) => why
@@ -129,5 +129,5 @@ fn unfinished_line(found: Collection, archive: Archive, position: Int) -> Text {
     :any_date | :nothing => ""
   }
 
-  printf.replace_control_chars("Unfinished: {archive.name}{progress}: {reason}")
+  printable.replace_marks_and_controls("Unfinished: {archive.name}{progress}: {reason}")
 }
