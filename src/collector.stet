@@ -3,11 +3,12 @@ import backoff
 import io
 import tasks
 import ./archives { Archive, Cursor, Page }
+import ./counts { Count }
 import ./criteria { Criteria }
 import ./printable
 import ./sales { Sale, SaleId }
 import ./search { Search }
-import ./shortlist { Count, is_one_lot }
+import ./shortlist { is_one_lot }
 
 // The pause before a retry doubles from the first to the longest, unless the archive asks for more.
 const first_pause = 500ms

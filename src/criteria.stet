@@ -31,7 +31,7 @@ pub data Criteria {
 pub type Reason = struck | unsold | has(typed: Text)
 
 pub fn Criteria.reason_against(self, sale: Sale) -> Reason? {
-  claim (result is none and @window.has(sale.date)) == @allow(sale)
+  claim (result is none and @window.has(sale.date)) == @qualifies(sale)
 
   if @struck.has(sale) { return :struck }
   if sale.price is none { return :unsold }
@@ -42,8 +42,8 @@ pub fn Criteria.reason_against(self, sale: Sale) -> Reason? {
   :has(phrase.typed)
 }
 
-// Whether this copy of a sale qualifies.
-pub spec fn Criteria.allow(self, sale: Sale) -> Bool {
+// Each archive's copy of a sale is judged by itself.
+pub spec fn Criteria.qualifies(self, sale: Sale) -> Bool {
   @window.has(sale.date)
     and sale.price is not none
     and not @struck.has(sale)

@@ -6,10 +6,10 @@ import sockets
 import time
 import ./archives { Archive }
 import ./collector
+import ./counts { Count }
 import ./criteria { Criteria, Phrase, Window, Wording }
 import ./report
 import ./sales { Name }
-import ./shortlist { Count }
 import ./strikes { Strike, Strikes }
 
 // Prints the newest auction sales that match a search, from several archives at once.
@@ -72,7 +72,7 @@ fn named_archives(options: Options) -> List<Archive> {
   archives
 }
 
-// Returns the exit code. The summary is printed even if the table can't be.
+// Returns the exit code. The closing lines are printed even if the table can't be.
 fn print_results(found: collector.Collection, archives: [Archive]) -> u8 {
   // It only reports success if no archive could improve the list, and both parts were written.
   claim if result == 0 {
@@ -87,8 +87,8 @@ fn print_results(found: collector.Collection, archives: [Archive]) -> u8 {
     exit_code = io.report(exit_output_lost, "comparables: output was lost: {e}")
   }
 
-  // Only the summary names the unfinished archives, so losing it counts too.
-  if Stderr.write(report.summary(found, archives)) is :failed(_) { return exit_output_lost }
+  // Only these lines name the unfinished archives, so losing them counts too.
+  if Stderr.write(report.closing_lines(found, archives)) is :failed(_) { return exit_output_lost }
   exit_code
 }
 

@@ -5,6 +5,7 @@ import ./columns
 import ./printable
 import ./record { Omission }
 import ./search { Search }
+import ./shortlist { Shortlist }
 import ./strikes { Strike, Strikes }
 
 pub fn sales_table(found: Collection, archives: [Archive]) -> Text {
@@ -28,9 +29,8 @@ pub fn sales_table(found: Collection, archives: [Archive]) -> Text {
   columns.format(rows, [:left, :right, :left, :left, :left])
 }
 
-// A line for each sale that was passed over, each strike that wasn't used and each archive that was
-// left unfinished, and then one that sums up.
-pub fn summary(found: Collection, archives: [Archive]) -> Text {
+// What follows the table: the record, the unused strikes, the unfinished archives and the summary.
+pub fn closing_lines(found: Collection, archives: [Archive]) -> Text {
   // Each archive that might have had something better gets a line, and no other does.
   claim every position in 0..found.search.remainders.size {
     (unfinished_line(position: position) called) == found.search.could_improve(position)
@@ -53,13 +53,15 @@ pub fn summary(found: Collection, archives: [Archive]) -> Text {
   lines.append(unused_strike_lines(found.search.criteria.struck, passed_over))
   lines.append(unfinished.map(position => unfinished_line(found, archives[position], position)))
 
-  list = found.search.shortlist
-  count = "Found {list.size()} of {list.wanted.with_noun("comparable", "comparables")}."
   is_selective = found.search.criteria.has_any() or not passed_over.is_empty()
-  ending = verdict(unfinished.is_empty(), list.size() == list.wanted, is_selective)
-  lines.push("{count} {ending}")
+  lines.push(summary(found.search.shortlist, unfinished.is_empty(), is_selective))
 
   lines.join("\n") + "\n"
+}
+
+fn summary(list: Shortlist, is_final: Bool, is_selective: Bool) -> Text {
+  count = "Found {list.size()} of {list.wanted.with_noun("comparable", "comparables")}."
+  "{count} {verdict(is_final, list.size() == list.wanted, is_selective)}"
 }
 
 table verdict(is_final: Bool, is_full: Bool, is_selective: Bool) -> Str {

@@ -1,9 +1,10 @@
 // What's been learned from the archives so far, and which of them are still worth asking.
 import time
+import ./counts { Count }
 import ./criteria { Criteria }
 import ./record { Omission, Record }
 import ./sales { Sale }
-import ./shortlist { Count, Listing, Rank, Shortlist, is_one_lot }
+import ./shortlist { Listing, Rank, Shortlist, is_one_lot }
 
 // What's known of the sales that an archive hasn't sent yet.
 pub type Remainder =
@@ -31,18 +32,18 @@ pub type Search {
   record: Record,
   taken: ProofOnly<List<Listing>> = proof_only([]),
 }
-  claim every kept in @shortlist.listings() { @taken.has(kept) and @criteria.allow(kept.sale) }
+  claim every kept in @shortlist.listings() { @taken.has(kept) and @criteria.qualifies(kept.sale) }
   claim every listing in @taken {
-    if @criteria.allow(listing.sale) { @shortlist.accounts_for(listing) }
+    if @criteria.qualifies(listing.sale) { @shortlist.accounts_for(listing) }
   }
   claim every listing in @taken {
-    if @criteria.allow(listing.sale) { @misses_nothing(listing.sale, listing.archive) }
+    if @criteria.qualifies(listing.sale) { @misses_nothing(listing.sale, listing.archive) }
   }
   claim every _, omission in @record.by_sale {
-    @taken.has(omission.listing) and is_due(omission, @criteria)
+    @taken.has(omission.listing) and is_justified(omission, @criteria)
   }
   claim every listing in @taken {
-    if @criteria.window.has(listing.sale.date) and not @criteria.allow(listing.sale) {
+    if @criteria.window.has(listing.sale.date) and not @criteria.qualifies(listing.sale) {
       @record.covers(listing) or not @shortlist.has_room_for(listing.rank())
     }
   }
@@ -143,7 +144,7 @@ pub fn Search.add_page(edit self, archive: Size, sales: [Sale], is_last: Bool) -
 
   claim if result {
     every sale in sales {
-      if @criteria.allow(sale) { @shortlist.accounts_for(Listing { sale, archive }) }
+      if @criteria.qualifies(sale) { @shortlist.accounts_for(Listing { sale, archive }) }
     }
   }
 
@@ -190,12 +191,12 @@ pub fn Search.add_page(edit self, archive: Size, sales: [Sale], is_last: Bool) -
 fn sift(listing: Listing, criteria: Criteria, edit list: Shortlist, edit record: Record) {
   claim list.wanted == old list.wanted
   claim every kept in list.listings() {
-    (old list).listings().has(kept) or (kept == listing and criteria.allow(listing.sale))
+    (old list).listings().has(kept) or (kept == listing and criteria.qualifies(listing.sale))
   }
 
   claim every id, omission in record.by_sale {
     (old record).by_sale.get(id) == omission
-      or (omission.listing == listing and is_due(omission, criteria))
+      or (omission.listing == listing and is_justified(omission, criteria))
   }
 
   claim is_settled(listing, criteria, list, record)
@@ -223,7 +224,7 @@ fn sift(listing: Listing, criteria: Criteria, edit list: Shortlist, edit record:
 
 // Whether the list or the record does right by this copy.
 spec fn is_settled(listing: Listing, criteria: Criteria, list: Shortlist, record: Record) -> Bool {
-  if criteria.allow(listing.sale) { return list.accounts_for(listing) }
+  if criteria.qualifies(listing.sale) { return list.accounts_for(listing) }
 
   not criteria.window.has(listing.sale.date)
     or record.covers(listing)
@@ -231,7 +232,7 @@ spec fn is_settled(listing: Listing, criteria: Criteria, list: Shortlist, record
 }
 
 // Whether this copy is in the window, and is left out for the reason that's given.
-spec fn is_due(omission: Omission, criteria: Criteria) -> Bool {
+spec fn is_justified(omission: Omission, criteria: Criteria) -> Bool {
   sale = omission.listing.sale
   criteria.window.has(sale.date) and criteria.reason_against(sale) == omission.reason
 }
@@ -264,7 +265,10 @@ pub fn Search.passed_over(self) -> List<Omission> {
   }
 
   // Nothing is made up, and no sale is named that's on the list or is older than a full one.
-  claim every omission in result { @taken.has(omission.listing) and is_due(omission, @criteria) }
+  claim every omission in result {
+    @taken.has(omission.listing) and is_justified(omission, @criteria)
+  }
+
   claim every omission in result, kept in @shortlist.listings() {
     not is_one_lot(kept.sale, omission.listing.sale)
   }

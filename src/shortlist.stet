@@ -1,10 +1,9 @@
 // The best sales that have been seen so far. This decides ties and duplicates.
 import sorted { SortedMap }
 import time
+import ./counts { Count }
 import ./readings { Reading }
 import ./sales { Sale, SaleId }
-
-pub type Count = Int where it >= 1, "has to be at least 1"
 
 // What decides a sale's place. `archive` is a position on the command line.
 pub data Rank { date: time.Date, archive: Size }
