@@ -4,7 +4,7 @@ import json { Json }
 import time
 import web
 import ./delays
-import ./sales { Name, Sale }
+import ./sales { Name, Sale, needs_currency }
 
 const max_page_bytes = 16 << 20
 
@@ -124,7 +124,7 @@ data Priced is Json { currency: Name }
 // The decoder blames the whole sale if its price has no currency. This says what's wrong with that
 // field, as the decoder does for any other.
 fn naming_the_field(error: json.Error, body: [u8]) -> json.Error {
-  if error.reason != "needs a currency" { return error }
+  if error.reason != needs_currency { return error }
 
   {
     page = json.parse(body)

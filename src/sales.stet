@@ -16,6 +16,10 @@ pub data Sale is Json {
   currency: Text?,
 } where price is none or (currency is some(name) and not name.is_blank()), "needs a currency"
 
+// `archives.naming_the_field` knows the error above by its exact words, so change both together. A
+// `where` can't take its message from a constant. archives.tests fails if the two differ.
+pub const needs_currency = "needs a currency"
+
 // What two copies of a sale have in common. Archives word titles and convert prices in their own
 // ways, so those aren't part of it.
 pub data SaleId { date: time.Date, house: Reading, auction: Reading, lot: Reading }
