@@ -1,36 +1,17 @@
 // Pages through all the archives at once, with a task for each.
-import backoff
 import io
 import tasks
 import ./archives { Archive, Cursor, Page }
-import ./counts { Count }
-import ./criteria { Criteria }
+import ./jobs { Ending, Findings, Job }
+import ./notices
+import ./pauses { wait_out }
 import ./printable
 import ./sales { Sale, SaleId }
 import ./search { Search }
 import ./shortlist { is_one_lot }
 
-// The pause before a retry doubles from the first to the longest, unless the archive asks for more.
-const first_pause = 500ms
-const longest_pause = 8s
-
-// `max_attempts` is for each page, and `max_idle_pages` is for those that come in a row.
-pub data Job {
-  query: Text,
-  criteria: Criteria,
-  wanted: Count,
-  max_attempts: Count,
-  allows_last_try: Bool,
-  max_idle_pages: Count,
-}
-
-// Why an archive's task ended. It may be canceled because it's no longer needed.
-pub type Ending = not_needed | gave_up(reason: Text) | canceled
-
 // `endings` has an item for each archive.
 pub data Collection { search: Search, endings: List<Ending> }
-
-shared port Findings = Search { add_page, could_improve, snapshot }
 
 const page_added = tasks.Notify.new()
 
@@ -304,7 +285,7 @@ fn fetch_page(
     invariant set_aside.calls.size + Int(has_last_try) == Int(old has_last_try)
 
     attempts += 1
-    if attempts > job.max_attempts { tell("Trying {archive.name} one last time") }
+    if attempts > job.max_attempts { notices.tell_of_last_try(archive) }
 
     match archive.request_page(job.query, cursor, until: job.criteria.window.as_of) {
       :page(page) => return page
@@ -318,9 +299,9 @@ fn fetch_page(
         if not set_aside(archive, position, reason, delay) { fail ending }
       }
       :passing(reason, delay) => {
-        pause = max(delay, backoff.delay_after(attempts, first_pause, longest_pause))
-        tell_of_retry(archive, pause, reason)
-        if pause > longest_pause { FirstRound.rest(position) }
+        pause = pauses.before_retry(attempts, delay)
+        notices.tell_of_retry(archive, pause, reason)
+        if pauses.is_long(pause) { FirstRound.rest(position) }
         if not wait_out(pause) { fail Ending.canceled }
         FirstRound.resume(position)
       }
@@ -361,7 +342,7 @@ fn set_aside(archive: Archive, position: Size, reason: Str, delay: Duration) -> 
   rest = delay - (Clock.monotonic() - since).round_down(1ms)
   if rest <= 0s { return true }
 
-  tell_of_retry(archive, rest, reason)
+  notices.tell_of_retry(archive, rest, reason)
   wait_out(rest)
 }
 
@@ -379,12 +360,3 @@ spec fn time_passed() -> Duration? {
 fn wait_for_first_round() -> Bool {
   round_went_quiet.wait_until(forever, () => FirstRound.is_quiet()) and not tasks.is_canceled()
 }
-
-fn tell_of_retry(archive: Archive, pause: Duration, reason: Str) {
-  tell("Retrying {archive.name} in {pause}: {reason}")
-}
-
-fn tell(line: Str) { io.print_error(printable.replace_marks_and_controls(line)) }
-
-// Returns false if the task was canceled first.
-fn wait_out(pause: Duration) -> Bool { tasks.sleep(pause) is :woke }

@@ -8,6 +8,7 @@ import ./archives { Archive }
 import ./collector
 import ./counts { Count }
 import ./criteria { Criteria, Phrase, Window, Wording }
+import ./jobs { Job }
 import ./report
 import ./sales { Name }
 import ./strikes { Strike, Strikes }
@@ -50,7 +51,7 @@ claim never uses network except [Archive.request_page]
 claim never uses Archive.request_page except [collector.fetch_page]
 claim never uses collector.fetch_page except [collector.read_archive]
 claim never uses collector.read_archive except [collector.read_while_needed]
-claim never uses collector.Findings.add_page except [collector.read_archive]
+claim never uses jobs.Findings.add_page except [collector.read_archive]
 
 fn bad_archive(reason: LogLine) -> cli.Error { cli.invalid("comparables", "--archive {reason}") }
 
@@ -112,7 +113,7 @@ fn main() -> u8 {
 
   options = cli.read<Options>("comparables") catch e { return cli.report(e) }
   archives = named_archives(options) catch e { return cli.report(e) }
-  job = collector.Job {
+  job = Job {
     query: options.query,
     criteria: Criteria {
       window: Window { since: options.since, as_of: options.as_of },
