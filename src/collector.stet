@@ -2,7 +2,8 @@
 import io
 import tasks
 import ./archives { Archive, Cursor, Page }
-import ./jobs { Ending, Findings, Job }
+import ./jobs { Ending, Findings, Job, out_of_attempts }
+import ./last_tries { LastTries, Schedule, set_aside }
 import ./notices
 import ./pauses { wait_out }
 import ./printable
@@ -14,35 +15,6 @@ import ./shortlist { is_one_lot }
 pub data Collection { search: Search, endings: List<Ending> }
 
 const page_added = tasks.Notify.new()
-
-// The positions of the archives that have neither ended nor been set aside. Last tries wait for
-// those that are `reading`, and not for those that are `resting` through a long pause. One that's
-// been set aside doesn't come back in, so the last tries don't wait for each other.
-type Round { reading: Set<Int>, resting: Set<Int> = Set() }
-
-shared port FirstRound = Round { leave, rest, resume, is_quiet }
-
-const round_went_quiet = tasks.Notify.new()
-
-fn Round.new(archive_count: Size) -> Round {
-  Round { reading: Set.of(List.filled_by(archive_count, position => position)) }
-}
-
-fn Round.leave(edit self, position: Size) {
-  @reading.swap_remove(position)
-  if @is_quiet() { round_went_quiet.wake_all() }
-}
-
-fn Round.rest(edit self, position: Size) {
-  if @reading.has(position) { @resting.add(position) }
-  @leave(position)
-}
-
-fn Round.resume(edit self, position: Size) {
-  if @resting.swap_remove(position) { @reading.add(position) }
-}
-
-fn Round.is_quiet(self) -> Bool { @reading.is_empty() }
 
 pub fn collect(archives: [Archive], job: Job) -> Collection {
   // Every archive is read, once, under its own position.
@@ -59,10 +31,10 @@ pub fn collect(archives: [Archive], job: Job) -> Collection {
   claim last Search.snapshot returned found and identical(result.search, found)
 
   with Findings = Search.new(job.wanted, archives.size, job.criteria),
-      FirstRound = Round.new(archives.size) {
+      LastTries = Schedule.new(archives.size) {
     endings = tasks.map_index(archives.size, position => {
       ending = read_while_needed(archives[position], position, job)
-      FirstRound.leave(position)
+      LastTries.stop_awaiting(position)
       ending
     })
 
@@ -279,84 +251,30 @@ fn fetch_page(
 
   var attempts = 0
   while Findings.could_improve(position) {
-    invariant Archive.request_page.calls.size == attempts <= job.max_attempts
-    invariant set_aside.calls.size == Int(attempts == job.max_attempts)
-    invariant Findings.could_improve.calls.size == attempts + set_aside.calls.size
-    invariant set_aside.calls.size + Int(has_last_try) == Int(old has_last_try)
+    invariant Archive.request_page.calls.size == attempts < job.max_attempts
+    invariant Findings.could_improve.calls.size == attempts
+    invariant set_aside never called and has_last_try == old has_last_try
 
     attempts += 1
-    if attempts > job.max_attempts { notices.tell_of_last_try(archive) }
-
     match archive.request_page(job.query, cursor, until: job.criteria.window.as_of) {
       :page(page) => return page
       :canceled => fail Ending.canceled
       :lasting(reason) => fail Ending.gave_up(reason)
-      :passing(reason, delay) if attempts >= job.max_attempts => {
-        ending = Ending.gave_up("{reason}, after {attempts.with_noun("attempt", "attempts")}")
-        if not has_last_try { fail ending }
-
-        has_last_try = false
-        if not set_aside(archive, position, reason, delay) { fail ending }
-      }
-      :passing(reason, delay) => {
+      :passing(reason, delay) if attempts < job.max_attempts => {
         pause = pauses.before_retry(attempts, delay)
         notices.tell_of_retry(archive, pause, reason)
-        if pauses.is_long(pause) { FirstRound.rest(position) }
+        LastTries.start_pause(position, pause)
         if not wait_out(pause) { fail Ending.canceled }
-        FirstRound.resume(position)
+        LastTries.end_pause(position)
+      }
+      :passing(reason, delay) => {
+        if not has_last_try { fail out_of_attempts(reason, attempts) }
+
+        has_last_try = false
+        return last_tries.make(archive, position, job, cursor, reason, delay)
       }
     }
   }
 
   fail Ending.not_needed
-}
-
-// Waits until the archive's last try is due, which is once the first round is quiet, and then for
-// the rest of its delay. Returns false if it's ruled out or the task is canceled first.
-fn set_aside(archive: Archive, position: Size, reason: Str, delay: Duration) -> Bool {
-  // The time that has passed and any wait that follows cover the delay, and the wait is no longer
-  // than the delay. The prover doesn't know that this clock never goes back.
-  claim if result {
-    time_passed() is some(passed)
-      and if 0s <= passed < delay {
-        last wait_out(pause) returned true and passed + pause >= delay
-      }
-  }
-
-  claim before wait_out(pause) {
-    time_passed() is some(passed) and (passed < 0s or pause <= delay)
-  }
-
-  // The last try is only withheld if the archive is ruled out, or a wait is canceled.
-  claim result
-    or last Findings.could_improve(position) returned false
-    or last wait_for_first_round returned false
-    or last wait_out returned false
-
-  since = Clock.monotonic()
-  FirstRound.leave(position)
-
-  // The page that quiets the round may be the one that rules this archive out.
-  if not wait_for_first_round() or not Findings.could_improve(position) { return false }
-
-  rest = delay - (Clock.monotonic() - since).round_down(1ms)
-  if rest <= 0s { return true }
-
-  notices.tell_of_retry(archive, rest, reason)
-  wait_out(rest)
-}
-
-// The time between the clock's two readings.
-spec fn time_passed() -> Duration? {
-  readings = Clock.monotonic.calls
-  if readings.size == 2 and readings[0].result is some(start) and readings[1].result is some(end) {
-    end - start
-  } else {
-    none
-  }
-}
-
-// Returns false if the task was canceled, even though an interrupt also quiets the round.
-fn wait_for_first_round() -> Bool {
-  round_went_quiet.wait_until(forever, () => FirstRound.is_quiet()) and not tasks.is_canceled()
 }

@@ -1,5 +1,4 @@
-// What the archives' tasks share: the job, what's been found so far, and the ways that they can
-// end.
+// What the archives' tasks share: the job, what's been found, and the ways that a task can end.
 import ./counts { Count }
 import ./criteria { Criteria }
 import ./search { Search }
@@ -16,5 +15,11 @@ pub data Job {
 
 // Why an archive's task ended. It may be canceled because it's no longer needed.
 pub type Ending = not_needed | gave_up(reason: Text) | canceled
+
+pub fn out_of_attempts(reason: Str, attempts: Int) -> Ending {
+  claim result is :gave_up(_)
+
+  :gave_up("{reason}, after {attempts.with_noun("attempt", "attempts")}")
+}
 
 pub shared port Findings = Search { add_page, could_improve, snapshot }
