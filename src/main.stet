@@ -12,6 +12,7 @@ import ./jobs { Job }
 import ./report
 import ./sales { Name }
 import ./strikes { Strike, Strikes }
+import ./retries
 
 // Prints the newest auction sales that match a search, from several archives at once.
 data Options {
@@ -48,8 +49,8 @@ const exit_output_lost: u8 = 3
 
 // There's no way round the collector's claims to ask an archive, or to change what's been found.
 claim never uses network except [Archive.request_page]
-claim never uses Archive.request_page except [collector.fetch_page]
-claim never uses collector.fetch_page except [collector.read_archive]
+claim never uses Archive.request_page except [retries.fetch_page]
+claim never uses retries.fetch_page except [collector.read_archive]
 claim never uses collector.read_archive except [collector.read_while_needed]
 claim never uses jobs.Findings.add_page except [collector.read_archive]
 
