@@ -10,9 +10,9 @@ import ./counts { Count }
 import ./criteria { Criteria, Phrase, Window, Wording }
 import ./jobs { Job }
 import ./report
+import ./retries
 import ./sales { Name }
 import ./strikes { Strike, Strikes }
-import ./retries
 
 // Prints the newest auction sales that match a search, from several archives at once.
 data Options {
