@@ -1,37 +1,23 @@
 #!/usr/bin/env python3
 # Runs the built program against fake archives over real sockets, for real delays, a real Ctrl-C
-# and a large search. PROGRAM is the program's path, and PORT is a free port.
+# and a large search. Each function whose name starts with test_ is run.
 import datetime
 import gzip
-import http.server
 import itertools
 import json
-import os
 import resource
 import signal
-import ssl
-import subprocess
-import tempfile
-import threading
 import time
-import urllib.parse
+
+from sites import SecureSite, Site, finish, wait_for
 
 PAGE_SIZE = 100
 MAX_PAGE_BYTES = 16 << 20
 NEWEST = datetime.date(2026, 12, 31)
-asked_at = {}
-prepared = {}  # The bodies of the pages of any archive whose sales a test chooses.
-finished = threading.Event()
-
-# Refusals that ask for a delay and have a broken body: the status, other headers and body of each.
 GZIP = {"Content-Encoding": "gzip"}
-CUT_SHORT = {"Content-Length": "50", "Connection": "close"}
-BROKEN_REFUSALS = {
-    "cut_short": (429, CUT_SHORT, b"busy"),
-    "damaged": (503, GZIP, gzip.compress(b"busy")[:12]),
-    "redirect": (302, CUT_SHORT, b"moved"),
-}
 
+
+# ## Sales and archives that several tests use
 
 def sale(house, number, per_day=10):
     date = NEWEST - datetime.timedelta(days=number // per_day)
@@ -39,241 +25,215 @@ def sale(house, number, per_day=10):
             "title": "Vase", "price": 1250.5, "currency": "GBP"}
 
 
-def prepare(name, sales, page_size, has_end=True):
-    pages = [{"sales": sales[at:at + page_size], "next": str(at // page_size + 1)}
-             for at in range(0, len(sales), page_size)]
-    if has_end:
-        del pages[-1]["next"]
-    prepared[name] = [json.dumps(page).encode() for page in pages]
+def page(sales, next_cursor=None):
+    link = {} if next_cursor is None else {"next": str(next_cursor)}
+    return json.dumps({"sales": sales, **link}).encode()
 
 
-# Unless it's prepared, an archive has endless sales, ten to a day. Its name says how it misbehaves.
-class Archives(http.server.BaseHTTPRequestHandler):
-    protocol_version = "HTTP/1.1"
-    disable_nagle_algorithm = True
+def endless_page(request):
+    end = request.cursor + PAGE_SIZE
+    return page([sale(request.archive, number) for number in range(request.cursor, end)], end)
 
-    def do_GET(self):
-        url = urllib.parse.urlparse(self.path)
-        name = url.path.split("/")[1]
-        start = int(urllib.parse.parse_qs(url.query).get("cursor", ["0"])[0])
-        asked_at.setdefault(name, []).append(time.monotonic())
-        if name == "late" and start == 0:
-            wait_for(lambda: len(asked_at.get("early", [])) == len(prepared["early"]))
 
-        if start < len(prepared.get(name, [])):
-            self.reply(200, prepared[name][start], {})
-        elif name in ["busy", "resting"] and len(asked_at[name]) == 2:
-            self.reply(429, b"", {"Retry-After": "2"})
-        elif name in BROKEN_REFUSALS and len(asked_at[name]) == 1:
-            status, headers, body = BROKEN_REFUSALS[name]
-            self.reply(status, body, {"Retry-After": "2", **headers})
-        elif name.startswith("shaky") and len(asked_at[name]) == 2:
-            self.reply(500, b"", {})
-        elif name == "garbled":
-            self.reply(429, b"", {"Retry-After": "bientôt"})  # Python sends this as Latin-1.
-        elif name == "ailing" and start > 0:
-            # It hangs up on every other request, after a reply that left the connection open.
-            if len(asked_at[name]) % 2 == 0:
-                self.close_connection = True
-            else:
-                self.reply(500, b"", {})
-        elif name == "unmarked":
-            # There's no length, and Python hangs up without TLS's close_notify.
-            self.send_response(200)
-            self.send_header("Connection", "close")
-            self.end_headers()
-            self.wfile.write(json.dumps({"sales": [sale(name, 0)]}).encode())
-        elif name == "endless":
-            self.reply(200, json.dumps({"sales": [], "next": str(start + 1)}).encode(), {})
-        elif name == "huge":
-            self.reply(200, b'{"sales":[]}'.ljust(MAX_PAGE_BYTES + 1), {})
-        elif name.startswith("stuck") and start > 0:
-            finished.wait(60)
+# An archive that has no end of sales, ten to a day, from a house of its own name.
+def endless(request):
+    request.reply(200, endless_page(request))
+
+
+# An endless archive that refuses the request that has this number.
+def refusing(number, status, body=b"", headers=None):
+    def answer(request):
+        if request.number == number:
+            request.reply(status, body, headers)
         else:
-            end = start + PAGE_SIZE
-            page = {"sales": [sale(name, number) for number in range(start, end)], "next": str(end)}
-            body = json.dumps(page).encode()
-            if name == "house0":
-                self.reply(200, gzip.compress(body), GZIP)
-            else:
-                self.reply(200, body, {})
-
-    def reply(self, status, body, headers):
-        self.send_response(status)
-        for name, value in {"Content-Length": str(len(body)), **headers}.items():
-            self.send_header(name, value)
-        self.end_headers()
-        self.wfile.write(body)
-
-    def log_message(self, *_):
-        pass
+            endless(request)
+    return answer
 
 
-class Server(http.server.ThreadingHTTPServer):
-    request_queue_size = 128
-
-    # The program hangs up on an archive that it no longer needs.
-    def handle_error(self, *_):
-        pass
-
-
-# Serves the same archives over https, with a new certificate that the program is told to trust.
-# It waits this many seconds before it answers each handshake.
-def serve_https(parent_folder, wait=0):
-    folder = tempfile.mkdtemp(dir=parent_folder)
-    key, certificate = f"{folder}/key.pem", f"{folder}/certificate.pem"
-    subprocess.run(["openssl", "req", "-x509", "-newkey", "rsa:2048", "-nodes", "-subj", "/CN=test",
-                    "-addext", "subjectAltName=IP:127.0.0.1",
-                    "-addext", "basicConstraints=CA:FALSE",
-                    "-keyout", key, "-out", certificate], check=True, capture_output=True)
-    os.environ["SSL_CERT_FILE"] = certificate
-    context = ssl.SSLContext(ssl.PROTOCOL_TLS_SERVER)
-    context.load_cert_chain(certificate, key)
-    context.sni_callback = lambda *_: time.sleep(wait)
-    secure = Server(("127.0.0.1", 0), Archives)
-    secure.socket = context.wrap_socket(secure.socket, server_side=True)
-    threading.Thread(target=secure.serve_forever, daemon=True).start()
-    return f"https://127.0.0.1:{secure.server_port}"
+# An archive that has just these sales. Its pages are made before they're asked for.
+def holding(sales, page_size):
+    parts = [sales[at:at + page_size] for at in range(0, len(sales), page_size)]
+    pages = [page(part, at + 1 if at + 1 < len(parts) else None) for at, part in enumerate(parts)]
+    return lambda request: request.reply(200, pages[request.cursor])
 
 
-def start(names, *options, site=None):
-    site = site or f"http://127.0.0.1:{server.server_port}"
-    archives = [f"--archive={name}={site}/{name}" for name in names]
-    return subprocess.Popen([os.environ["PROGRAM"], "vase", *archives, *options],
-                            stdout=subprocess.PIPE, stderr=subprocess.PIPE, text=True)
+# An archive that sends these sales, and never answers for the page that follows.
+def stalling_after(sales):
+    first = page(sales, 1)
+    return lambda request: request.reply(200, first) if request.cursor == 0 else request.stall()
 
 
-def finish(process):
-    try:
-        return process.communicate(timeout=600)
-    finally:
-        process.kill()
+def lots_and_archives(rows):
+    return [row.split()[-2:] for row in rows]
 
 
-def wait_for(is_ready):
-    deadline = time.monotonic() + 30
-    while not is_ready() and time.monotonic() < deadline:
-        time.sleep(0.01)
+# The lot and archive of each sale that these endless archives have on their first days.
+def merged(names, days):
+    return [[str(day * 10 + lot), name]
+            for day in range(days) for name in names for lot in range(10)]
 
+
+# ## Retries
 
 def test_delay():
-    process = start(["busy", "free"], "-n", "300")
-    table, messages = finish(process)
-    assert process.returncode == 0 and len(table.splitlines()) == 300, messages
-    assert asked_at["busy"][2] - asked_at["busy"][1] >= 2
+    with Site({"busy": refusing(2, 429, headers={"Retry-After": "2"}), "free": endless}) as site:
+        code, rows, messages = site.search("-n", "300")
+    assert code == 0 and len(rows) == 300, messages
+    assert site.asked_at["busy"][2] - site.asked_at["busy"][1] >= 2
 
 
 def test_delay_with_broken_body():
-    process = start(BROKEN_REFUSALS, "-n", "1")
-    _, messages = finish(process)
+    delay = {"Retry-After": "2"}
+    cut_short = {**delay, "Content-Length": "50", "Connection": "close"}
+    archives = {
+        "cut_short": refusing(1, 429, b"busy", cut_short),
+        "damaged": refusing(1, 503, gzip.compress(b"busy")[:12], {**delay, **GZIP}),
+        "redirect": refusing(1, 302, b"moved", cut_short),
+    }
+    with Site(archives) as site:
+        code, _, messages = site.search("-n", "1")
     for name in ["cut_short", "damaged"]:
-        assert asked_at[name][1] - asked_at[name][0] >= 2, messages
+        assert site.asked_at[name][1] - site.asked_at[name][0] >= 2, messages
 
     # The client doesn't give this one's headers, so no time is known to be safe.
-    assert len(asked_at["redirect"]) == 1 and "Unfinished: redirect: " in messages, messages
-    assert process.returncode == 1, messages
+    assert len(site.asked_at["redirect"]) == 1 and "Unfinished: redirect: " in messages, messages
+    assert code == 1, messages
 
 
 def test_delay_that_is_not_utf8():
-    process = start(["garbled"])
-    first_line = process.stderr.readline()
-    process.send_signal(signal.SIGINT)
-    finish(process)
+    def garbled(request):
+        request.reply(429, headers={"Retry-After": "bientôt"})  # Python sends this as Latin-1.
+
+    with Site({"garbled": garbled}) as site:
+        process = site.start()
+        first_line = process.stderr.readline()
+        process.send_signal(signal.SIGINT)
+        finish(process)
     assert first_line == "Retrying garbled in 60s: responded with status 429\n", first_line
 
 
 def test_attempts_with_hang_ups():
-    process = start(["ailing"], "-n", "150", "--attempts", "3")
-    _, messages = finish(process)
-    _, *attempts = asked_at["ailing"]
-    assert process.returncode == 1 and len(attempts) == 3, (len(attempts), messages)
+    # It hangs up on every other request, after a reply that left the connection open.
+    def ailing(request):
+        if request.cursor == 0:
+            endless(request)
+        elif request.number % 2 == 0:
+            request.hang_up()
+        else:
+            request.reply(500)
+
+    with Site({"ailing": ailing}) as site:
+        code, _, messages = site.search("-n", "150", "--attempts", "3")
+    _, *attempts = site.asked_at["ailing"]
+    assert code == 1 and len(attempts) == 3, (len(attempts), messages)
     assert attempts[1] - attempts[0] >= 0.5 and attempts[2] - attempts[1] >= 1
 
 
 def test_last_tries(count=30_000):
-    names = ["resting"] + [f"shaky{number}" for number in range(99)]
-    process = start(names, "-n", str(count), "--attempts", "1", "--last-try", "--timeout", "60s")
-    table, messages = finish(process)
-    assert process.returncode == 0 and messages.count("Trying ") == 100, messages
-    assert asked_at["resting"][2] - asked_at["resting"][1] >= 2
+    archives = {"busy": refusing(2, 429, headers={"Retry-After": "2"}),
+                **{f"shaky{number}": refusing(2, 500) for number in range(99)}}
+    with Site(archives) as site:
+        code, rows, messages = site.search("-n", str(count), "--attempts", "1", "--last-try",
+                                           "--timeout", "60s")
+    assert code == 0 and messages.count("Trying ") == 100, messages
+    assert site.asked_at["busy"][2] - site.asked_at["busy"][1] >= 2
+    assert lots_and_archives(rows) == merged(archives, days=count // 1000)
 
-    expected = [[str(day * 10 + lot), name]
-                for day in range(count // 1000) for name in names for lot in range(10)]
-    assert [line.split()[-2:] for line in table.splitlines()] == expected
+
+# ## Stopping early
+
+def test_endless_empty_pages():
+    def idle(request):
+        request.reply(200, page([], request.cursor + 1))
+
+    with Site({"idle": idle, "free": endless}) as site:
+        code, rows, messages = site.search("-n", "2")
+    assert code == 1 and len(rows) == 2, messages
+    assert messages.startswith("Unfinished: idle: sent nothing new in 100 pages\n"), messages
+    assert len(site.asked_at["idle"]) == 100
 
 
-def test_endless_archive():
-    process = start(["endless", "free"], "-n", "2")
-    table, messages = finish(process)
-    assert process.returncode == 1 and len(table.splitlines()) == 2, messages
-    assert messages.startswith("Unfinished: endless: sent nothing new in 100 pages\n"), messages
-    assert len(asked_at["endless"]) == 100
+def test_page_too_large():
+    def huge(request):
+        request.reply(200, page([]).ljust(MAX_PAGE_BYTES + 1))
+
+    with Site({"huge": huge}) as site:
+        code, _, messages = site.search("--timeout", "60s")
+    assert code == 1 and len(site.asked_at["huge"]) == 1, messages
+    assert messages.startswith("Unfinished: huge: sent a page that's too large\n"), messages
 
 
 def test_interrupt():
-    process = start(["stuck"], "-n", "150", "--timeout", "60s")
-    wait_for(lambda: len(asked_at.get("stuck", [])) == 2)
-    process.send_signal(signal.SIGINT)
-    table, messages = finish(process)
-    assert process.returncode == -signal.SIGINT and len(table.splitlines()) == 100, messages
+    with Site({"stuck": stalling_after([sale("stuck", number) for number in range(100)])}) as site:
+        process = site.start("-n", "150", "--timeout", "60s")
+        wait_for(lambda: len(site.asked_at["stuck"]) == 2)
+        process.send_signal(signal.SIGINT)
+        code, rows, messages = finish(process)
+    assert code == -signal.SIGINT and len(rows) == 100, messages
     assert messages.startswith("Unfinished: stuck (read back to 2026-12-22): interrupted\n")
 
 
 def test_interrupt_after_large_pages():
-    names = [f"stuck{number}" for number in range(3)]
-    for name in names:
-        prepare(name, [sale(name, number) for number in range(100_000)], 100_000, has_end=False)
-    process = start(names, "-n", "1000000", "--timeout", "60s")
+    archives = {name: stalling_after([sale(name, number) for number in range(100_000)])
+                for name in ["stuck0", "stuck1", "stuck2"]}
+    with Site(archives) as site:
+        process = site.start("-n", "1000000", "--timeout", "60s")
 
-    # Once one archive's page is in, the others are on their way.
-    wait_for(lambda: any(len(asked_at.get(name, [])) == 2 for name in names))
-    time.sleep(1)
-    process.send_signal(signal.SIGINT)
-    table, messages = finish(process)
-    assert process.returncode == -signal.SIGINT and messages.count("Unfinished: ") == 3, messages
-    assert len(table.splitlines()) == 100_000 * messages.count("read back to") > 0, messages
+        # Once one archive's page is in, the others are on their way.
+        wait_for(lambda: any(len(times) == 2 for times in site.asked_at.values()))
+        time.sleep(1)
+        process.send_signal(signal.SIGINT)
+        code, rows, messages = finish(process)
+    assert code == -signal.SIGINT and messages.count("Unfinished: ") == 3, messages
+    assert len(rows) == 100_000 * messages.count("read back to") > 0, messages
 
+
+# ## https
 
 def test_https_page_with_no_length():
-    with tempfile.TemporaryDirectory() as folder:
-        process = start(["unmarked"], "--attempts", "1", site=serve_https(folder))
-        table, messages = finish(process)
-    assert process.returncode == 0 and len(table.splitlines()) == 1, messages
+    # Python hangs up without TLS's close_notify.
+    def unmarked(request):
+        request.send_response(200)
+        request.send_header("Connection", "close")
+        request.end_headers()
+        request.wfile.write(page([sale("unmarked", 0)]))
+
+    with SecureSite({"unmarked": unmarked}) as site:
+        code, rows, messages = site.search("--attempts", "1")
+    assert code == 0 and len(rows) == 1, messages
 
 
 def test_slow_handshakes():
-    prepare("x", [sale("x", 0)], 1)
-    with tempfile.TemporaryDirectory() as folder:
-        patient = [start(["x"], "--timeout", "60s", site=serve_https(folder, wait))
-                   for wait in [12, 20]]
+    def slow(seconds):
+        return SecureSite({"x": holding([sale("x", 0)], 1)}, seconds_before_handshake=seconds)
 
-        hasty = start(["x"], "--timeout", "2s", "--attempts", "1", site=serve_https(folder, 12))
+    # The three searches run side by side, to save time.
+    with slow(12) as first, slow(20) as second, slow(12) as third:
+        patient = [site.start("--timeout", "60s") for site in [first, second]]
+
+        hasty = third.start("--timeout", "2s", "--attempts", "1")
         began = time.monotonic()
-        _, messages = finish(hasty)
-        assert hasty.returncode == 1 and 1.5 < time.monotonic() - began < 6, messages
+        code, _, messages = finish(hasty)
+        assert code == 1 and 1.5 < time.monotonic() - began < 6, messages
         assert messages.startswith("Unfinished: x: timed out, after 1 attempt\n"), messages
 
         for process in patient:
-            table, messages = finish(process)
-            assert process.returncode == 0 and len(table.splitlines()) == 1, messages
+            code, rows, messages = finish(process)
+            assert code == 0 and len(rows) == 1, messages
             assert "Retrying" not in messages, messages
 
 
-def test_page_too_large():
-    process = start(["huge"], "--timeout", "60s")
-    _, messages = finish(process)
-    assert process.returncode == 1 and len(asked_at["huge"]) == 1, messages
-    assert messages.startswith("Unfinished: huge: sent a page that's too large\n"), messages
-
+# ## Large searches
 
 def test_large_search(count=10_000):
-    names = [f"house{number}" for number in range(10)]
-    process = start(names, "-n", str(count))
-    table, messages = finish(process)
-    assert process.returncode == 0, messages
-    expected = [[str(day * 10 + lot), name]
-                for day in range(count // 100) for name in names for lot in range(10)]
-    assert [line.split()[-2:] for line in table.splitlines()] == expected
+    def compressed(request):
+        request.reply(200, gzip.compress(endless_page(request)), GZIP)
+
+    archives = {"house0": compressed, **{f"house{number}": endless for number in range(1, 10)}}
+    with Site(archives) as site:
+        code, rows, messages = site.search("-n", str(count))
+    assert code == 0, messages
+    assert lots_and_archives(rows) == merged(archives, days=count // 100)
 
 
 def test_large_record(size=80_000):
@@ -282,16 +242,16 @@ def test_large_record(size=80_000):
         del each["price"], each["currency"]
     for each in sales[2::4]:
         each["title"] = "Vase, d’APRÈS Gallé"
-    prepare("mixed", sales, size)
 
     def label(each):
         return f"{each['date']} mixed, A1, lot {each['lot']}"
 
     strikes = [f"--strike={label(each)}" for each in sales[3:4000:4]]
-    process = start(["mixed"], "-n", str(size), "--timeout", "60s", "--without", "d'après",
-                    "--as-of", sales[20]["date"], "--since", sales[-21]["date"], *strikes)
-    table, messages = finish(process)
-    assert process.returncode == 0, messages[-500:]
+    window = ["--as-of", sales[20]["date"], "--since", sales[-21]["date"]]
+    with Site({"mixed": holding(sales, size)}) as site:
+        code, rows, messages = site.search("-n", str(size), "--timeout", "60s",
+                                           "--without", "d'après", *window, *strikes)
+    assert code == 0, messages[-500:]
 
     listed, lines = [], []
     for number in range(20, size - 20):
@@ -301,26 +261,30 @@ def test_large_record(size=80_000):
             lines.append(f"Left out ({reason}): {label(each)}: {each['title']}")
         else:
             listed.append(each["lot"])
-    assert [line.split()[-2] for line in table.splitlines()] == listed
+    assert [row.split()[-2] for row in rows] == listed
     too_late = [f"Unused strike: {label(each)}" for each in sales[3:20:4]]
     assert messages.splitlines()[:-1] == lines + too_late
 
 
 # The processor time that it takes to merge two archives of this size. The one that wins ties
 # answers last, so its sales go ahead of the other's, push them off the list or replace them.
-def time_to_merge(size, per_day, has_duplicates, lists_all):
+def time_to_merge(size, per_day, has_duplicates, lists_all, page_size=1000):
     house = "late" if has_duplicates else "early"
-    early = [sale(house, number, per_day) for number in reversed(range(size))]
-    prepare("early", sorted(early, key=lambda each: each["date"], reverse=True), 1000)
-    prepare("late", [sale("late", number, per_day) for number in range(size)], 1000)
-    asked_at.clear()
+    early_sales = [sale(house, number, per_day) for number in reversed(range(size))]
+    early = holding(sorted(early_sales, key=lambda each: each["date"], reverse=True), page_size)
+    send_late_page = holding([sale("late", number, per_day) for number in range(size)], page_size)
 
-    before = resource.getrusage(resource.RUSAGE_CHILDREN).ru_utime
+    def late(request):
+        if request.cursor == 0:
+            wait_for(lambda: len(site.asked_at["early"]) == size // page_size)
+        send_late_page(request)
+
     count = 2 * size if lists_all else size
-    process = start(["late", "early"], "-n", str(count), "--timeout", "60s")
-    table, messages = finish(process)
-    assert process.returncode == 0, messages
-    assert len(table.splitlines()) == (size if has_duplicates else count)
+    before = resource.getrusage(resource.RUSAGE_CHILDREN).ru_utime
+    with Site({"late": late, "early": early}) as site:
+        code, rows, messages = site.search("-n", str(count), "--timeout", "60s")
+    assert code == 0, messages
+    assert len(rows) == (size if has_duplicates else count)
     return resource.getrusage(resource.RUSAGE_CHILDREN).ru_utime - before
 
 
@@ -334,20 +298,6 @@ def test_work_keeps_in_proportion():
     assert not too_slow, too_slow
 
 
-server = Server(("127.0.0.1", int(os.environ["PORT"])), Archives)
-threading.Thread(target=server.serve_forever, daemon=True).start()
-test_delay()
-test_delay_with_broken_body()
-test_delay_that_is_not_utf8()
-test_attempts_with_hang_ups()
-test_last_tries()
-test_endless_archive()
-test_interrupt()
-test_interrupt_after_large_pages()
-test_https_page_with_no_length()
-test_slow_handshakes()
-test_page_too_large()
-test_large_search()
-test_large_record()
-test_work_keeps_in_proportion()
-finished.set()
+if __name__ == "__main__":
+    for test in [value for name, value in globals().items() if name.startswith("test_")]:
+        test()
