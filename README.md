@@ -1,11 +1,19 @@
 # Auction comparables collector
 
-Searches several auction archives at once, and prints the newest matching sales. It stops asking an
-archive as soon as the dates show that it can't improve the list.
+This command is for appraisers. To value a piece, an appraiser looks at *comparables*, which are
+recent auction sales of similar items. Those are spread over several *archives*, which are web
+services that list past sales a page at a time.
 
-## Running it
-Build it with `stet build`, which writes tmp/main. To try it on three made-up archives:
+You give the command a search, the archives to ask and the number of comparables that you want. It
+asks all of the archives at once, and prints the newest matching sales in one list. It stops asking
+an archive as soon as the dates show that it can't improve the list. If an archive keeps failing, or
+you press Ctrl-C, you still get what was found, and you're told which archives were left unfinished.
 
+## Running a search
+These commands, run in the project's folder, build the program and try it on three made-up archives.
+They need Stet and Python 3. A real archive has to offer the interface that's described below.
+
+    stet build
     python3 demo/archives.py & sleep 1
     tmp/main "cameo vase" --count 4 \
       --archive recent=http://127.0.0.1:8470/recent \
@@ -13,7 +21,7 @@ Build it with `stet build`, which writes tmp/main. To try it on three made-up ar
       --archive old=http://127.0.0.1:8470/old
     kill $!
 
-It prints the sales to standard output, and the rest to standard error:
+The search prints this:
 
     Retrying busy in 2s: responded with status 429
     2026-12-09   1,850.00 GBP  Cameo vase with ferns   Marsh, Glass, lot 7    recent
@@ -22,14 +30,40 @@ It prints the sales to standard output, and the rest to standard error:
     2026-10-14   3,100.00 GBP  Landscape vase          Quill, Glass, lot 9    busy
     Found 4 of 4 comparables. No archive has a newer one.
 
-- **Ties** on a date go to the archive that's named first, and then by that archive's own order. So
-  the list doesn't depend on which archive answers first.
-- **Duplicates** are sales of one date whose house, auction and lot each *read the same*. They take
-  one place, and the first copy that qualifies is shown, in the order that the archives are named.
-- **Reading the same** ignores case, how an accent is encoded, all white space, *invisible*
-  characters (Unicode's default ignorable ones), control characters and U+FFFD. Accents, punctuation
-  and other spellings still count, so one lot is listed twice if one archive has `Hôtel Drouot`, and
-  another `Hotel Drouot` or `Hôtel-Drouot`.
+The first line says that one archive asked for a delay, which was honored. Each row of the table has
+a sale's date, its price, its title, its house, auction and lot, and the archive that it came from.
+Two archives have Harlow's lot 41, but it's listed once. The last line is the *summary*, which says
+whether the list is final. The table goes to standard output, and the rest to standard error.
+
+### Everyday options
+| Option | What it does |
+|-|-|
+| `-a`, `--archive NAME=URL` | Searches this archive, under a name that you choose. Repeat it for each one. |
+| `-n`, `--count N` | Finds this many sales. The default is 10. |
+| `--as-of DATE` | Leaves out sales after this day, which is written YYYY-MM-DD. |
+| `--since DATE` | Leaves out sales before this day. |
+| `--without WORDS` | Leaves out sales whose titles have these whole words in a row. It can be repeated. |
+| `--strike SALE` | Leaves out one sale, whichever archive has it. It can be repeated. |
+
+To strike a sale, give its date, a space, and its house, auction and lot as the table prints them,
+as in `--strike "2026-11-20 Harlow, Glass, lot 41"`.
+
+The days from `--since` to `--as-of`, including both, are the *window*. A sale *qualifies* if it's
+in the window, and isn't struck, unsold or left out by `--without`. Only a sale that qualifies takes
+a place on the list. An unsold lot is one that has no price.
+
+After the table comes the *record*, which names the sales in the window that the list passed over.
+With `--count 2 --as-of 2026-11-30 --without irises` in place of `--count 4`, the search above ends:
+
+    Left out (has "irises"): 2026-11-20 Harlow, Glass, lot 41: Cameo vase with irises
+    Found 2 of 2 comparables. No archive has a newer one that qualifies.
+
+### Exit codes
+The program exits with 0 if the list is final, even if it's short. It exits with 1 if an archive was
+left unfinished, 2 for a wrong command line, and 3 if output was lost. After an interrupt it ends by
+that signal.
+
+## When an archive is slow or fails
 - **Retries.** A page gets 5 attempts (`--attempts`) of 10 s each (`--timeout`). The pause between
   them doubles from 0.5 s to 8 s, or is as long as the archive asks, if that's longer. Over https,
   the TLS handshake may use all of an attempt's time, up to the HTTP client's limit of 25 s.
@@ -39,57 +73,67 @@ It prints the sales to standard output, and the rest to standard error:
   that page once more, after a line such as `Trying busy one last time`. There's no pause first,
   except for what's left of a delay that it asked for. If the page comes, the archive carries on as
   usual, but isn't set aside again. If not, that was its final attempt.
-- **Idle pages** have no sale that their archive hadn't already sent, by the rule for duplicates.
+- **Idle pages** have no sale that their archive hadn't already sent, counting a duplicate as sent.
   After 100 in a row (`--idle-pages`), the archive counts as failed, unless that was its last page.
   A new sale starts the count again, even if it gets no place on the list. A failed attempt doesn't.
-- **Stopping early.** If an archive keeps failing, or you press Ctrl-C, it prints what it has, and
-  an `Unfinished:` line for each archive that might have had something better.
-- **Wide cells.** Nothing is shortened. A cell of more than 80 columns doesn't count toward the
-  width of its column, and pushes the rest of its own row to the right.
+- **Stopping early.** If an archive keeps failing, or you press Ctrl-C, the program prints what it
+  has, and an `Unfinished:` line for each archive that might have had something better.
 
-It exits with 0 if the list is final, even if it's short, 1 if an archive was left unfinished, 2 for
-a wrong command line, and 3 if output was lost. After an interrupt it ends by that signal.
+## Fine points
+- **Ties** on a date go to the archive that's named first, and then by that archive's own order. So
+  the list doesn't depend on which archive answers first.
+- **Duplicates** are sales of one date whose house, auction and lot each *read the same*. They take
+  one place, and the first copy that qualifies is shown, in the order that the archives are named.
+- **Reading the same** ignores case, how an accent is encoded, all white space, *invisible*
+  characters (Unicode's default ignorable ones), control characters and U+FFFD. Accents, punctuation
+  and other spellings still count, so one lot is listed twice if one archive has `Hôtel Drouot`, and
+  another `Hotel Drouot` or `Hôtel-Drouot`.
+- **A strike** leaves out each sale whose date, house, auction and lot, as the table prints them,
+  read the same as your text.
+- **An unused strike** is one that matches no sale with a `Left out` line. It may be mistyped, or
+  its sale may be outside the window, or further down than the list goes. Each gets a line such as
+  `Unused strike: 2026-11-20 Harlow, Glass, lot 14`, in the order given, after the record and before
+  any `Unfinished:` lines. That doesn't change the summary or the exit code.
+- **A word,** for `--without`, is a run of letters and digits, in any alphabet. Any punctuation or
+  spaces may come between the words. Case is ignored, but accents aren't. Invisible characters count
+  as not being there, except that a zero-width space (U+200B) parts words. Each Chinese character is
+  a word by itself. Other scripts without spaces, such as Thai, aren't split into words.
+- **Each archive's copy** of a sale is judged by itself. One that doesn't qualify still counts for
+  its archive's order, its dates and its idle pages.
+- **An archive is ruled out** when it can't improve the list, as when its dates have gone back past
+  `--since`. A list that's full of sales from the `--as-of` day rules out the archives that are
+  named after its last sale's, even before they answer.
+- **The record** has one line for a sale if it isn't on the list, and a left-out copy of it is in
+  the window and comes before the list's last sale. If the list is short, any left-out copy in the
+  window is enough. The lines are in the list's order, and each describes the first such copy. The
+  reason is the first that applies of `struck`, `unsold` and `has "WORDS"`. If the search stops
+  early, the record covers what was read.
+- **The summary** of a final list says `that qualifies` or `that qualify` if there's a `Left out`
+  line, or if `--as-of`, `--since`, `--strike` or `--without` was given.
+- **Wide cells** aren't shortened. A cell of more than 80 columns doesn't count toward the width of
+  its column, and pushes the rest of its own row to the right.
 
-## Choosing which sales count
-Only a sale that *qualifies* takes a place. It has to be in the window, and not be left out.
+[NOTES.md](NOTES.md) has the remaining rules.
 
-- **The window.** `--as-of DATE` leaves out sales after that day, and `--since DATE` those before
-  it. Each is written YYYY-MM-DD, and the day itself counts.
-- **`--strike "2026-11-20 Harlow, Glass, lot 41"`** leaves out that sale, whichever archive has it.
-  Give the date, a space, and the house, auction and lot as the table prints them. It leaves out
-  each sale whose text reads the same as yours, and can be repeated.
-- **Unsold lots,** which have no price, are always left out.
-- **`--without WORDS`** leaves out a sale whose title has those whole words in a row, whatever
-  punctuation or spaces are between them. A word is a run of letters and digits, in any alphabet.
-  Case is ignored, but accents aren't. It can be repeated. Invisible characters count as not being
-  there, except that a zero-width space (U+200B) parts words. Each Chinese character is a word by
-  itself. Other scripts without spaces, such as Thai, aren't split into words.
-
-Each archive's copy is judged by itself. Every sale that's sent still counts for its archive's
-order, its dates and its idle pages. An archive is ruled out once its dates have gone back past
-`--since`. A list that's full of sales from the `--as-of` day rules out the archives that are named
-after its last sale's, even before they answer.
-
-**The record** follows the table, on standard error. With `--count 2 --as-of 2026-11-30 --without
-irises`, the search above ends:
-
-    Left out (has "irises"): 2026-11-20 Harlow, Glass, lot 41: Cameo vase with irises
-    Found 2 of 2 comparables. No archive has a newer one that qualifies.
-
-A sale gets one line if it isn't on the list, and a left-out copy of it is in the window and comes
-before the list's last sale. If the list is short, any left-out copy in the window is enough. The
-lines are in the list's order, and each describes the first such copy. The reason is the first that
-applies of `struck`, `unsold` and `has "WORDS"`. If the search stops early, the record covers what
-was read. If there's a `Left out` line, or one of the four options was given, the summary of a final
-list says `that qualifies` or `that qualify`.
-
-**An unused strike** is one that matches no sale with a `Left out` line. It may be mistyped, or its
-sale may be outside the window, or further down than the list goes. Each gets a line such as
-`Unused strike: 2026-11-20 Harlow, Glass, lot 14`, in the order given, after the record and before
-any `Unfinished:` lines. That doesn't change the summary or the exit code.
+## Known limits
+- **A search may not end by itself.** An archive that sends new unsold lots without end is never
+  idle, so it's asked for more until you interrupt or its dates rule it out.
+- **A list can look final when it isn't.** That can happen if an archive's sales are out of order
+  beyond the pages that were read, if it misnames `next`, or if its pages shift during the search.
+- **Copies that disagree aren't pointed out,** whether on the price or on whether the lot sold. You
+  see only the first copy that qualifies.
+- **Pages that are sent empty because of `until` count as idle.** So with `--as-of`, an archive may
+  be given up on before it reaches the window. A larger `--idle-pages` gets past that.
+- **One bad sale ends its archive,** even if it's outside the window. None of its page is used.
+- **`--without` can miss a word that only looks the same.** For example, `d'après` doesn't match
+  `dʼaprès`, whose apostrophe (U+02BC) is a letter.
+- **Very large searches can go wrong.** While huge pages are taken in, other archives can time out.
+  An interrupt can lose some or all of a huge list. Hundreds of https archives can use up the limit
+  on open files, and are then left unfinished.
 
 ## The archives' interface
-`GET URL/sales?q=SEARCH` returns the first page of matching sales, newest first:
+This is for whoever runs an archive. `GET URL/sales?q=SEARCH` returns the first page of matching
+sales, newest first:
 
     {"sales": [{"date": "2026-11-20", "house": "Harlow", "auction": "Glass", "lot": "41",
                 "title": "Cameo vase with irises", "price": 4200.00, "currency": "GBP"}],
