@@ -153,18 +153,18 @@ can be read counts as 60 s, and a blank one asks for nothing. Of several delays,
 Those 60 s are a guess, and a reply whose headers can't be read is only a failed connection, which
 gets the usual pause. In both cases the archive may be asked again sooner than it wanted.
 
-## What's proved, and what's tested
-### Proved
+## What's proved
+`stet prove` checks these statements. They rest on some jobs that are only tested, such as working
+out how a text reads, and the next section lists those. A proof about what a call returns doesn't
+say that it does return, or that it can't panic.
+
 A page is *taken in* once it has come, been decoded and been found to be in order.
 
 **The list,** for any pages in any order:
 - It's newest first, with ties in the order of the archives. It's no longer than was asked for, and
-  has no sale twice under names that read the same. Working out how a text reads is only tested,
-  here and for the record, strikes and idle pages.
+  has no sale twice under names that read the same.
 - It holds only sales that were taken in and that qualify. Such a sale is only missing if the list
   has another copy of it, or is full of sales that come before it or tie with it.
-- That a tie within one archive keeps that archive's order is only tested. So are finding the words
-  in a title, and working out the text that a `--strike` has to match.
 
 **The record,** for any pages in any order:
 - Each sale in the window that was taken in is on the list or in the record, unless the list is full
@@ -172,16 +172,12 @@ A page is *taken in* once it has come, been decoded and been found to be in orde
 - It holds only copies that were taken in, are in the window and don't qualify. It has no sale
   that's on the list, or that's older than all of a full list.
 - It's newest first, with ties in the order of the archives.
-- The rest is only tested: which sales of the last sale's day get a line, that none gets two, which
-  copy and which reason are given, and that it doesn't depend on which archive answers first.
 
 **Strikes:**
-- A copy counts as struck exactly if its text reads the same as a `--strike`. That the text of one
-  copy's row reads the same as that of every other copy is only tested.
-- An `Unused strike:` line is made for just those strikes that match no sale in the record. Their
-  order, their number if one is repeated, and that they reach the output are only tested.
+- A copy counts as struck exactly if its text reads the same as a `--strike`.
+- An `Unused strike:` line is made for just those strikes that match no sale in the record.
 
-**Dropping an archive:**
+**Ruling an archive out:**
 - An archive is only ruled out once it has sent its last page, or its dates are past `--since`, or
   the list is full and nothing that it may still have in the window could get a place.
 - An archive that has kept to the order is ruled out as soon as the last date that it sent is before
@@ -193,62 +189,79 @@ A page is *taken in* once it has come, been decoded and been found to be in orde
 **Paging:**
 - Each archive is read once, from its first page, and each later page is asked for by the cursor of
   the one before, even after a last try. Each page that's accepted is taken in whole, unless it's
-  out of order. Building the URL, with its `until`, and decoding and accepting the reply, are only
-  tested.
+  out of order.
 - No archive is asked for another page once its idle pages in a row have reached the limit.
 - However many pages there are, reading only stops when the archive is ruled out, sends its last
   page, fails for good, uses up a page's attempts with no last try left, breaks the order, repeats a
-  cursor or reaches the limit of idle pages, or when its task is canceled. Which failures are for
-  good is only tested. So is that only an interrupt, or being ruled out, cancels a task or ends the
-  wait for a last try early.
+  cursor or reaches the limit of idle pages, or when its task is canceled.
 
 **Retries:**
 - Each attempt at a page follows a check that its archive isn't ruled out, and there are no more
   attempts than the limit, apart from a last try. The HTTP client is set not to retry or to reuse a
-  connection, and nothing else uses the network. That an attempt is then just one request is only
-  tested.
-- The client's limit for connecting is set to that of the whole attempt. That a slow TLS handshake
-  then gets that time is only tested.
-- Each Retry-After line of a refusal is taken in full, or as 60 s if it isn't blank and no delay is
-  read in it. A date in it is measured from the reply's Date, or else from when the reply is read.
-  Parsing those headers is only tested, including the forms with `s`, `UTC` and `+0000`. So are
-  splitting several that share a line, and that the client hands them over when the body is broken.
+  connection, and nothing else uses the network.
+- The client's limit for connecting is set to that of the whole attempt.
+- Each Retry-After line that the client hands over with a refusal is taken in full, or as 60 s if it
+  isn't blank and no delay is read in it. A date in it is measured from the reply's Date, or else
+  from when the reply is read.
 - The pause that's chosen before each usual retry is at least that delay, and no more than 8 s
   unless the delay is longer. Before a last try, it covers whatever is left of the delay, provided
   that the monotonic clock doesn't go back.
-- That the program really waits as long as it chose to, before a retry or a last try, is only
-  tested. So is that the pause doubles.
 
 **Last tries:**
 - An archive has at most one in a search, and none without `--last-try`. It's for the page whose
   attempts ran out, and never follows a failure that's for good.
-- That it waits for the other archives, and is made as soon as they and its own delay allow, is only
-  tested. So are its `Trying` line, and the reason that's given after an interrupt.
 
 **What's printed:**
 - As many rows are made as the list has sales, and as many `Left out` lines as the record has. A
-  line is made for each unfinished archive. What they say, their order, their layout and that they
-  reach the output are only tested.
+  line is made for each unfinished archive.
 - A `Retrying`, `Trying`, `Left out`, `Unused strike:` or `Unfinished:` line has no line break or
-  other ASCII control character. Other controls, and those in the table, are only tested.
+  other ASCII control character.
 - Once the results are printed, the exit code that's chosen is 0 only if no archive is unfinished
-  and no write of the results failed. That leaves out `Retrying` and `Trying` lines. That the
-  program exits with that code is only tested.
+  and no write of the results failed. That leaves out `Retrying` and `Trying` lines.
 
-A proof about what a call returns doesn't say that it does return, or that it can't panic.
+## What's only tested
+Nothing in this section is proved.
 
-### Only tested
-Besides what's named above: asking the archives at once, so that one's delay doesn't hold up the
-others, cutting short a wait that no longer matters, interrupts, reading the command line, and that
-the work keeps in proportion to the number of sales.
+- **Names and words.** Tests check how a text reads, which the list, the record, strikes and idle
+  pages all depend on. They also check finding the words in a title.
+- **The list.** Tests check that a tie within one archive keeps that archive's order.
+- **The record.** Tests check which sales of the last sale's day get a line, that none gets two,
+  which copy and which reason are given, and that it doesn't depend on which archive answers first.
+- **Strikes.** Tests check the text that a `--strike` has to match, and that one copy's row reads
+  the same as every other copy's. They also check the order of the unused strikes, and their number
+  if one is repeated.
+- **Paging.** Tests check building the URL, with its `until`, decoding and accepting the reply, and
+  which failures are for good. They also check that only an interrupt, or being ruled out, cancels a
+  task or ends the wait for a last try early.
+- **Retries.** Tests check that an attempt is just one request, that a slow TLS handshake gets the
+  attempt's time, and that the pause doubles. They also check that the program really waits as long
+  as it chose to, before a retry or a last try.
+- **Retry-After.** Tests check parsing it and the Date header, including the forms with `s`, `UTC`
+  and `+0000`, and splitting several delays that share a line. They also check that the client hands
+  those headers over when the body is broken.
+- **Last tries.** Tests check that one waits for the other archives, and is made as soon as they and
+  its own delay allow. They also check its `Trying` line, and the reason given after an interrupt.
+- **What's printed.** Tests check what the rows and lines say, their order and layout, and that they
+  reach the output. They also check control characters that aren't ASCII or are in the table, and
+  that the program exits with the code that it chose.
+- **The command as a whole.** Tests check reading the command line, interrupts, and asking the
+  archives at once, so that one's delay doesn't hold up the others. They also check that a wait is
+  cut short when it no longer matters, and that the work keeps in proportion to the number of sales.
 
-The tests run the whole command against fake archives that are slow, busy or broken and that cut
-their pages anywhere. They interrupt it and make its calls fail, and compare it with a model that
-reads everything. test/run.py runs the built program on real sockets, with refusals whose bodies are
-broken, hang-ups, https with slow handshakes (for which it needs `openssl`), a page that's too
-large, a real Ctrl-C, pages of 100,000 sales, a record of 40,000 lines and 100 last tries in one
-search.
+## What's checked at run time
+The program checks that each archive's sales really are newest first, as far as they're read, that
+each page keeps to the interface, and that no cursor is repeated.
 
-### Checked at run time
-That each archive's sales really are newest first, as far as they're read, that each page keeps to
-the interface, and that no cursor is repeated.
+## Working on it
+A change has to pass `stet prove --thorough`, and then `stet test --thorough --scripts`.
+
+In src/, collector.stet pages through the archives, retries.stet makes the attempts at one page, and
+last_tries.stet sets an archive aside and asks it once more. archives.stet speaks HTTP, search.stet
+keeps what's been found and decides who is ruled out, and report.stet words the results.
+
+The tests in src/scenes/ and src/main.tests run the whole command against fake archives that are
+slow, busy or broken and that cut their pages anywhere. They interrupt it and make its calls fail,
+and compare it with a model that reads everything. test/run.py runs the built program on real
+sockets, with refusals whose bodies are broken, hang-ups, https with slow handshakes (for which it
+needs `openssl`), a page that's too large, a real Ctrl-C, pages of 100,000 sales, a record of 40,000
+lines and 100 last tries in one search.
