@@ -13,7 +13,7 @@ test "a delay that's given as a date goes by the archive's clock" {
   expect reply_to(web.reply(503, headers: headers)) is :passing(_, 30s)
 }
 
-test "without a Date that can be read, it goes by our clock" {
+test "a delay that's given as a date goes by our clock if the reply's Date can't be read" {
   until = Moment.from_seconds(Clock.now().seconds() + 90)
   retry_after = time.format_http(until)
   headers: [(Str, Str)] = [(each("x-date", "date"), "today"), ("retry-after", retry_after)]

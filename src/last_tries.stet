@@ -65,6 +65,7 @@ pub fn make(
     fail out_of_attempts(reason, job.max_attempts)
   }
 
+  // Another archive may have ruled this one out while its delay ran.
   if not Findings.could_improve(position) { fail Ending.not_needed }
 
   notices.tell_of_last_try(archive)

@@ -47,7 +47,8 @@ const time_to_stop = 5s
 const exit_unfinished: u8 = 1
 const exit_output_lost: u8 = 3
 
-// There's no way round the collector's claims to ask an archive, or to change what's been found.
+// There's no way to ask an archive, or to change what's been found, that goes round the claims in
+// collector.stet and retries.stet.
 claim never uses network except [Archive.request_page]
 claim never uses Archive.request_page except [retries.fetch_page]
 claim never uses retries.fetch_page except [collector.read_archive]

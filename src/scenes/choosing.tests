@@ -68,7 +68,7 @@ test "a list that's full of the --as-of day rules out a later archive, but not a
   })
 }
 
-test "an archive that it rules out isn't unfinished, whatever went wrong with it first" {
+test "an archive that the --as-of day rules out isn't unfinished, whatever went wrong with it" {
   scene(() => {
     add_archive("full", sold_on([5]), delay_ms: 1000)
     add_archive("refusing", sold_on([5]), replies: [(0, status_404)])

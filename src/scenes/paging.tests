@@ -108,7 +108,7 @@ test "an archive that's out of order, or goes in circles, is left unfinished" {
   })
 }
 
-test "a circle of several pages is noticed too" {
+test "a circle of several pages is noticed" {
   scene(() => {
     pages = ["a", "b", "c", "a"].map(next => page_reply([], next))
     add_archive("stuck", replies: in_turn(pages))

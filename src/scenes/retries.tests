@@ -170,7 +170,7 @@ test "an archive that can't improve the list isn't waited for" {
   })
 }
 
-test "an archive that still can is waited for, however long it asks" {
+test "an archive that can still improve the list is waited for, however long it asks" {
   scene(() => {
     delay = each(1h, 72h)
     add_archive("busy", sold_on([30, 29, 28]), replies: [(1, busy_for(delay.seconds()))])
